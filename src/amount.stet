@@ -1,0 +1,99 @@
+// How much of an ingredient there is, and how a part of it is written.
+import unicode
+import ./fraction { Fraction }
+
+// `is_decimal` keeps the chef's way of writing, so that half of 0.7 l is 0.35 l and not 7/20 l.
+pub data Measure { number: Fraction, unit: Text, is_decimal: Bool }
+
+pub type Amount =
+  | measured(Measure)
+  | worded(Text)  // Such as "2-3 cloves". It's shown as written, and no sums are done on it.
+  | open(Text)    // Such as "to taste". There's no total, so any number of steps may use it.
+
+const open_phrases: List<Text> = ["", "to taste", "as needed"]
+
+// Units that change with their number. Any other is shown as the chef wrote it.
+const counted_units: List<(Text, Text)> = [
+  ("bunch", "bunches"),
+  ("can", "cans"),
+  ("clove", "cloves"),
+  ("cup", "cups"),
+  ("gallon", "gallons"),
+  ("gram", "grams"),
+  ("head", "heads"),
+  ("leaf", "leaves"),
+  ("liter", "liters"),
+  ("litre", "litres"),
+  ("ounce", "ounces"),
+  ("pinch", "pinches"),
+  ("pint", "pints"),
+  ("pound", "pounds"),
+  ("quart", "quarts"),
+  ("sheet", "sheets"),
+  ("slice", "slices"),
+  ("sprig", "sprigs"),
+  ("stalk", "stalks"),
+  ("stick", "sticks"),
+  ("tablespoon", "tablespoons"),
+  ("teaspoon", "teaspoons"),
+]
+
+pub fn parse(text: Str) -> Amount {
+  if open_phrases.has(text.lower_ascii()) { return :open(text) }
+  if parse_measure(text) is some(measure) { :measured(measure) } else { :worded(text) }
+}
+
+// Reads one number and its unit, if it has one. A unit has no number in it and at most two words,
+// or else half of "1 lb 4 oz" would be "½ lb 4 oz", and half of "1 and a half" "½ and a half".
+pub fn parse_measure(text: Str) -> Measure? {
+  (number, unit) = unicode.split_prefix_where(text, c => not unicode.is_letter(c))
+  if unit.words().count() > 2 or unit.chars.any(is_numeral) { return none }
+  Measure { number: try fraction.parse(number.trim()), unit, is_decimal: number.has('.') }
+}
+
+fn is_numeral(c: Char) -> Bool { unicode.category(c).label.starts_with("N") }
+
+fn forms_of(unit: Str) -> (Text, Text)? {
+  lower = unit.lower_ascii()
+  try counted_units.first_where(((singular, plural)) => lower == singular or lower == plural)
+}
+
+// Case counts in other units, since 1 T is three times 1 t.
+pub fn Measure.has_unit(self, unit: Str) -> Bool {
+  @unit == unit or (forms_of(unit) is some(forms) and forms_of(@unit) == forms)
+}
+
+pub fn Measure.text(self) -> Text {
+  number = if @is_decimal and @number.decimal_text() is some(decimal) {
+    decimal
+  } else {
+    @number.mixed_text()
+  }
+
+  if @unit.is_empty() { return number }
+  (singular, plural) = forms_of(@unit) else return "{number} {@unit}"
+  "{number} {if @number.top > @number.bottom { plural } else { singular }}"
+}
+
+pub fn Amount.text(self) -> Text {
+  match self {
+    :measured(measure) => measure.text()
+    :worded(words) | :open(words) => words
+  }
+}
+
+// Returns none if the exact answer needs more than 64 bits.
+pub fn Amount.part(self, share: Fraction) -> Amount? {
+  claim if self is :measured(all) and result is some(amount) {
+    amount is :measured(part)
+      and part.unit == all.unit
+      and part.number.top * (all.number.bottom * share.bottom)
+        == (all.number.top * share.top) * part.number.bottom
+  }
+
+  match self {
+    :measured(all) => :measured(Measure { ..all, number: try all.number.times(share) })
+    :worded(words) if not share.is_one() => :worded("{share.mixed_text()} of {words}")
+    :worded(_) | :open(_) => self
+  }
+}

@@ -1,0 +1,48 @@
+fn part_of(text: Str, top: Int, bottom: Int) -> Text? {
+  parse(text).part(Fraction(top, bottom))?.text()
+}
+
+test "a part of a measured amount is exact" {
+  expect part_of("250g", 1, 3) == "83⅓ g"
+  expect part_of("3", 1, 2) == "1½"
+  expect part_of("4 fl oz", 1, 5) == "4/5 fl oz"
+  expect part_of("9223372036854775807 g", 2, 3) is none
+}
+
+test "a decimal stays a decimal only while that's exact" {
+  expect part_of("0.7 l", 1, 2) == "0.35 l"
+  expect part_of("2.5 g", 1, 3) == "5/6 g"
+}
+
+test "a common unit agrees with its number" {
+  expect part_of("1 1/2 cups", 1, 3) == "½ cup"
+  expect part_of("1 1/2 cups", 2, 3) == "1 cup"
+  expect part_of("1 1/2 cup", 1, 1) == "1½ cups"
+}
+
+test "no sums are done on an amount that isn't one number and a unit" {
+  text = each(
+    "2-3 cloves",
+    "2 to 3",
+    "1 lb 4 oz",
+    "1 cup + ½",
+    "1 and a half",
+    "1,5 kg",
+    "a pinch",
+    "0 g",
+  )
+  expect part_of(text, 1, 1) == text
+  expect part_of(text, 1, 2) == "½ of {text}"
+}
+
+test "an open amount has no parts" {
+  expect parse(each("", "To taste", "as needed")) is :open(_)
+  expect part_of("to taste", 1, 2) == "to taste"
+}
+
+test "units match in the singular or the plural, and are never converted" {
+  cups = parse_measure("2 cups") else panic("it's a measure")
+  expect cups.has_unit("cup") and not cups.has_unit("ml") and not cups.has_unit("")
+  spoons = parse_measure("2 T") else panic("it's a measure")
+  expect spoons.has_unit("T") and not spoons.has_unit("t")
+}
