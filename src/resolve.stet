@@ -1,0 +1,187 @@
+// Turns a draft into a recipe: looks up its names, and checks that everything is used up exactly.
+import ./amount { Amount, Measure }
+import ./division { Division }
+import ./draft { Draft, ListedIngredient, ListedStep, Mistake }
+import ./fraction { Fraction }
+import ./recipe { Draw, Input, Portion, Recipe, Step }
+import ./usage { Ask, Names, Source }
+
+// One step's request for an ingredient or a preparation. `slot` is its place among the step's uses.
+data Taker { step: Size, slot: Size, line: Int, ask: Ask }
+
+pub fn read_recipe(text: Str) -> Recipe {
+  listed = draft.parse(text)
+  takers = find_takers(listed)
+  var inputs = Map<(Size, Size), Input>()
+  for at, ingredient in listed.ingredients {
+    own = takers.get(:ingredient(at)) else fail Mistake {
+      line: ingredient.line,
+      message: "no step uses '{ingredient.ingredient.name}'",
+    }
+
+    for index, portion in divide_ingredient(at, ingredient, own) {
+      inputs[(own[index].step, own[index].slot)] = :portion(portion)
+    }
+  }
+
+  for at, step in listed.steps[..listed.steps.size - 1] {
+    own = takers.get(:step(at))
+      else fail Mistake { line: step.line, message: "no later step uses '{step.name}'" }
+    for index, draw in divide_preparation(at, step, own) {
+      inputs[(own[index].step, own[index].slot)] = :draw(draw)
+    }
+  }
+
+  var steps = List<Step>()
+  for at, step in listed.steps {
+    steps.push(Step {
+      name: step.name,
+      inputs: List.filled_by(step.uses.size, slot => inputs[(at, slot)]),
+      action: step.action,
+      hold_back: step.hold_back,
+    })
+  }
+
+  Recipe {
+    heading: listed.heading,
+    ingredients: listed.ingredients.map(each => each.ingredient),
+    steps,
+  }
+}
+
+// A step's name is only added once its uses have been read, so no recipe can go round in a circle.
+fn find_takers(listed: Draft) -> Map<Source, List<Taker>> {
+  var names = Names(), takers = Map<Source, List<Taker>>()
+  for at, each in listed.ingredients {
+    add_name(edit names, each.line, each.ingredient.name, :ingredient(at))
+  }
+
+  for at, step in listed.steps {
+    line = step.line
+    for slot, text in step.uses {
+      used = names.read(text)
+        else fail Mistake { line, message: "'{text}' isn't an ingredient or an earlier step" }
+      edit others = takers.get_or_insert(used.source, [])
+      if others.last()?.step == at {
+        fail Mistake { line, message: "'{text}' repeats something that this step already uses" }
+      }
+
+      others.push(Taker { step: at, slot, line, ask: used.ask })
+    }
+
+    add_name(edit names, line, step.name, :step(at))
+  }
+
+  takers
+}
+
+fn add_name(edit names: Names, line: Int, name: Str, source: Source) {
+  if not names.add(name, source) {
+    fail Mistake { line, message: "the name '{name}' is already taken" }
+  }
+}
+
+fn divide_ingredient(at: Size, listed: ListedIngredient, takers: [Taker]) -> List<Portion> {
+  name = listed.ingredient.name
+  total = listed.ingredient.amount
+  if total is :open(_) {
+    if takers.first_where(taker => taker.ask is not :all) is some(taker) {
+      fail Mistake {
+        line: taker.line,
+        message: "'{name}' has no amount to divide; use just its name",
+      }
+    }
+
+    return takers.map(_ => Portion { ingredient: at, amount: total, is_divided: false })
+  }
+
+  asked = takers.map(taker => share_of_ingredient(name, total, taker))
+  parts = divide(listed.line, name, total, asked)
+  List.filled_by(takers.size, taker => Portion {
+    ingredient: at,
+    amount: total.part(parts.share(taker)) else fail too_fine(listed.line, name),
+    is_divided: takers.size > 1,
+  })
+}
+
+// Returns none for the rest.
+fn share_of_ingredient(name: Str, total: Amount, taker: Taker) -> Fraction? {
+  line = taker.line
+  match taker.ask {
+    :all => fraction.one
+    :rest => none
+    :share(share) => share
+    :held => fail Mistake {
+      line,
+      message: "only a step's result can be held; write 'rest of {name}'",
+    }
+    :measured(wanted) => {
+      if total is :measured(all) and all.has_unit(wanted.unit) {
+        return wanted.number.over(all.number) else fail too_fine(line, name)
+      }
+
+      fail Mistake {
+        line,
+        message: "can't take {wanted.text()} from {total.text()} of '{name}'; "
+          + "use the same unit, or a share such as '1/2 of {name}'",
+      }
+    }
+  }
+}
+
+fn divide_preparation(at: Size, step: ListedStep, takers: [Taker]) -> List<Draw> {
+  var asked = takers.map(taker => share_of_preparation(step, taker))
+  holders = takers.filter(taker => taker.ask is :held)
+  if holders.get(1) is some(second) {
+    fail Mistake { line: second.line, message: "the held '{step.name}' has already been used" }
+  }
+
+  // A held part that no step takes is set aside, so the others can't have it.
+  if holders.is_empty() and step.hold_back is some(held) { asked.push(held.share) }
+  parts = divide(step.line, step.name, :worded("the batch"), asked)
+  List.filled_by(takers.size, taker => Draw {
+    step: at,
+    share: parts.share(taker),
+    is_held: takers[taker].ask is :held,
+  })
+}
+
+// Returns none for the rest.
+fn share_of_preparation(step: ListedStep, taker: Taker) -> Fraction? {
+  line = taker.line
+  match taker.ask {
+    :all => {
+      held = step.hold_back else return fraction.one
+      Fraction(held.share.bottom - held.share.top, held.share.bottom)
+    }
+    :rest => none
+    :share(share) => share
+    :held => step.hold_back?.share
+      else fail Mistake { line, message: "none of '{step.name}' was held back" }
+    :measured(_) => fail Mistake {
+      line,
+      message: "'{step.name}' has no stated amount; take a share, as in '1/2 of {step.name}'",
+    }
+  }
+}
+
+fn divide(line: Int, name: Str, total: Amount, asked: [Fraction?]) -> Division {
+  division.divide(asked) catch mismatch {
+    message = match mismatch {
+      :too_much => "the steps use more than {total.text()} of '{name}'; give each a share, or one 'rest of {name}'"
+      :left_over(share) => {
+        left = total.part(share) else fail too_fine(line, name)
+        "no step uses the last {left.text()} of '{name}'"
+      }
+      :no_rest => "nothing is left for 'rest of {name}'"
+      :two_rests => "only one step can take 'rest of {name}'"
+      :too_fine => fail too_fine(line, name)
+    }
+
+    fail Mistake { line, message }
+  }
+}
+
+fn too_fine(line: Int, name: Str) -> Mistake {
+  Mistake { line, message: "the parts of '{name}' have too many digits to work out exactly" }
+}

@@ -1,0 +1,88 @@
+// The one ingredient is on line 3, and the steps begin on line 5.
+fn recipe_text(ingredient: Str, steps: [Str]) -> Text {
+  "recipe: Test\ningredients:\n{ingredient}\nsteps:\n{steps.join("\n")}"
+}
+
+// Lists what each step takes, or else the mistake.
+fn outcome(ingredient: Str, steps: [Str]) -> Text {
+  recipe = read_recipe(recipe_text(ingredient, steps)) catch e {
+    return "{e.line else 0}: {e.message}"
+  }
+
+  recipe.steps
+    .map(
+      step => step.inputs
+        .map(input => match input {
+          :portion(portion) => portion.amount.text()
+          :draw(draw) => "{draw.share.mixed_text()} {recipe.steps[draw.step].name}"
+        })
+        .join(" + ")
+    )
+    .join("; ")
+}
+
+test "divides an ingredient by shares, amounts and the rest" {
+  expect outcome("oil: 1 1/2 cups", [
+    "a = rest of oil: x",
+    "b = 1/3 of oil + a: x",
+    "c = b + 1/4 cup oil: x",
+  ]) == "¾ cup; ½ cup + 1 a; 1 b + ¼ cup"
+  expect outcome("eggs: 5", ["a = 2 eggs: x", "b = a + 3 eggs: x"]) == "2; 1 a + 3"
+  expect outcome("dill: a handful", ["a = 1/3 of dill: x", "b = a + rest of dill: x"])
+    == "⅓ of a handful; 1 a + ⅔ of a handful"
+}
+
+test "any number of steps may season to taste" {
+  expect outcome("salt: to taste", ["a = salt: x", "b = a + salt: x"]) == "to taste; 1 a + to taste"
+  expect outcome("salt", ["a = 1/2 of salt: x"])
+    == "5: 'salt' has no amount to divide; use just its name"
+}
+
+test "refuses an ingredient that doesn't add up" {
+  expect outcome("oil: 100 ml", ["a = 33 ml oil: x", "b = a + 2/3 of oil: x"])
+    == "3: no step uses the last ⅓ ml of 'oil'"
+  expect outcome("oil: 100 ml", ["a = {each("oil", "1 ml oil")}: x", "b = a + oil: x"])
+    == "3: the steps use more than 100 ml of 'oil'; give each a share, or one 'rest of oil'"
+  expect outcome("oil: 100 ml", ["a = oil: x", "b = a + rest of oil: x"])
+    == "3: nothing is left for 'rest of oil'"
+  expect outcome("oil: 100 ml", ["a = rest of oil: x", "b = a + rest of oil: x"])
+    == "3: only one step can take 'rest of oil'"
+  expect outcome("oil: 1 l", ["a = 1000 ml oil: x"])
+    .starts_with("5: can't take 1000 ml from 1 l of 'oil'")
+  expect outcome("oil: 1 l", ["a = held oil: x"]).starts_with("5: only a step's result can be held")
+  expect outcome("oil: 9223372036854775807 l", ["a = 2/3 of oil: x", "b = a + rest of oil: x"])
+    == "3: the parts of 'oil' have too many digits to work out exactly"
+}
+
+test "a plain name takes all that isn't held back" {
+  made = "a = oil: x\nhold back 1/4"
+  expect outcome("oil", [made, "b = a: x"]) == "; ¾ a"
+  expect outcome("oil", [made, "b = a: x", "c = b + held a: x"]) == "; ¾ a; 1 b + ¼ a"
+  expect outcome("oil", [made, "b = 1/2 of a: x", "c = b + rest of a: x"]) == "; ½ a; 1 b + ¼ a"
+}
+
+test "refuses a preparation that doesn't add up" {
+  made = "a = oil: x\nhold back 1/2"
+  expect outcome("oil", ["a = oil: x", "b = a: x", "c = b + a: x"])
+    .starts_with("5: the steps use more than the batch of 'a'")
+  expect outcome("oil", [made, "b = 2/3 of a: x"])
+    .starts_with("5: the steps use more than the batch")
+  expect outcome("oil", ["a = oil: x", "b = 2/3 of a: x"])
+    == "5: no step uses the last ⅓ of the batch of 'a'"
+  expect outcome("oil", [made, "b = held a: x", "c = b + held a: x"])
+    == "8: the held 'a' has already been used"
+  expect outcome("oil", ["a = oil: x", "b = held a: x"]) == "6: none of 'a' was held back"
+  expect outcome("oil", ["a = oil: x", "b = 1/2 cup a: x"])
+    .starts_with("6: 'a' has no stated amount")
+}
+
+test "refuses names that are unknown, repeated or never used" {
+  expect outcome("oil", ["a = oil + {each("a", "b", "salt")}: x", "b = a: x"])
+    .ends_with("' isn't an ingredient or an earlier step")
+  expect outcome("oil", ["Oil = oil: x"]) == "5: the name 'Oil' is already taken"
+  expect outcome("oil\noil", ["a = oil: x"]) == "4: the name 'oil' is already taken"
+  expect outcome("oil", ["a = oil + oil: x"])
+    == "5: 'oil' repeats something that this step already uses"
+  expect outcome("oil\nsalt", ["a = oil: x"]) == "4: no step uses 'salt'"
+  expect outcome("oil", ["a = oil: x", "b = oil: x"]) == "5: no later step uses 'a'"
+}
