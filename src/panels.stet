@@ -1,0 +1,132 @@
+// Splits a recipe into panels, and orders each panel's rows so that what's combined is adjacent.
+import ./recipe { Input, Step }
+
+// A step's cell, which lies beside the rows `first_row..end_row`.
+pub data Span { step: Size, first_row: Size, end_row: Size }
+
+// The table that ends in `step`. A row is a portion of an ingredient, or a draw on another panel.
+// Each span comes after those of the steps that go into it.
+pub data Panel { step: Size, rows: List<Input>, spans: List<Span> }
+
+// The number of places where a step's result is used.
+spec fn places(steps: [Step], made: Int) -> Int {
+  steps.sum(step => step.inputs.count(input => input is :draw(draw) and draw.step == made))
+}
+
+// All that has gone into a step by way of its first `count` inputs. A preparation that's used only
+// here counts as its ingredients, and a shared one counts as itself.
+spec fn gone_in(steps: [Step], step: Int, count: Int) -> [Input] {
+  decreases (step, count)
+
+  if not (0 <= step < steps.size and 0 < count <= steps[step].inputs.size) { return [] }
+  input = steps[step].inputs[count - 1]
+  before = gone_in(steps, step, count - 1)
+  if input is :draw(draw) and draw.step < step and places(steps, draw.step) == 1 {
+    before + gone_in(steps, draw.step, steps[draw.step].inputs.size)
+  } else {
+    before + [input]
+  }
+}
+
+spec fn is_exact(steps: [Step], rows: [Input], span: Span) -> Bool {
+  span.step < steps.size
+    and span.first_row <= span.end_row <= rows.size
+    and rows[span.first_row..span.end_row]
+      == gone_in(steps, span.step, steps[span.step].inputs.size)
+}
+
+spec fn ends_in(spans: [Span], step: Int, first_row: Int, end_row: Int) -> Bool {
+  spans.last() is some(last)
+    and last.step == step
+    and last.first_row == first_row
+    and last.end_row == end_row
+}
+
+spec fn is_counted(steps: [Step], counts: [Int]) -> Bool {
+  counts.size == steps.size and every made in 0..steps.size { counts[made] == places(steps, made) }
+}
+
+// Returns the panels in the order in which they're finished, so the dish itself is last.
+pub fn arrange(steps: [Step]) -> List<Panel> {
+  // A step's cell spans exactly what has gone into it.
+  claim if succeeds {
+    every panel in result {
+      every span in panel.spans { is_exact(steps, panel.rows, span) }
+    }
+  }
+
+  // A preparation that's used in two places has its own panel, whose last cell makes it.
+  claim if succeeds {
+    every panel in result { ends_in(panel.spans, panel.step, 0, panel.rows.size) }
+  }
+
+  claim if succeeds {
+    every made in 0..steps.size {
+      if places(steps, made) >= 2 { result.any(panel => panel.step == made) }
+    }
+  }
+
+  // Nobody is told to make something twice, and no step is left off the card.
+  claim if succeeds { has_each_step_once(steps.size, result) }
+
+  counts = count_places(steps)
+  var panels = List<Panel>()
+  for step in 0..steps.size {
+    if counts[step] == 1 { continue }
+    var rows = List<Input>(), spans = List<Span>()
+    place(steps, counts, step, edit rows, edit spans)
+    panels.push(Panel { step, rows, spans })
+  }
+
+  if not has_each_step_once(steps.size, panels) { panic("a step is missing or repeated") }
+  panels
+}
+
+fn count_places(steps: [Step]) -> List<Int> {
+  claim is_counted(steps, result)
+
+  var counts = List.filled(steps.size, 0)
+  for step in steps {
+    for input in step.inputs {
+      if input is :draw(draw) { counts[draw.step] += 1 }
+    }
+  }
+
+  counts
+}
+
+// Adds the rows and cells of `step` and of the steps that merge into it, in the chef's order.
+fn place(steps: [Step], counts: [Int], step: Size, edit rows: List<Input>, edit spans: List<Span>) {
+  max_depth 4_096  // This only keeps the stack from overflowing.
+  require step < steps.size
+  proved require is_counted(steps, counts)
+  proved require every span in spans { is_exact(steps, rows, span) }
+  claim if succeeds {
+    rows == old rows + gone_in(steps, step, steps[step].inputs.size)
+  }
+
+  claim if succeeds {
+    every span in spans { is_exact(steps, rows, span) }
+  }
+
+  claim if succeeds { ends_in(spans, step, (old rows).size, rows.size) }
+
+  first_row = rows.size
+  for at, input in steps[step].inputs {
+    invariant rows == old rows + gone_in(steps, step, at)
+    invariant every span in spans { is_exact(steps, rows, span) }
+
+    if input is :draw(draw) and draw.step < step and counts[draw.step] == 1 {
+      place(steps, counts, draw.step, edit rows, edit spans)
+    } else {
+      rows.push(input)
+    }
+  }
+
+  spans.push(Span { step, first_row, end_row: rows.size })
+}
+
+fn has_each_step_once(step_count: Size, panels: [Panel]) -> Bool {
+  drawn = panels.flat_map(panel => panel.spans.map(span => span.step)).sorted()
+  drawn == List.filled_by(step_count, step => Size(step))
+}
