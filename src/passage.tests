@@ -1,0 +1,43 @@
+table Sample | text: Str {
+  short      | "a"
+  medium     | "whisk"
+  long       | "Worcestershire"
+  wide       | "醤油と"
+}
+
+fn wrapped(passage: Passage, width: Int) -> List<Text> {
+  passage.wrap(width).map(line => line.map(word => word.text).join("_"))
+}
+
+test "measures text as Helvetica sets it" {
+  expect Style.plain.width("Wil") == (944 + 222 + 222) * 16
+  expect Style.strong.width("Wil~") == (944 + 278 + 278 + 584) * 16
+  expect Style.plain.width("crème") == Style.plain.width("creme")
+}
+
+test "wraps at spaces, and never inside a word" {
+  passage = Passage.of(:plain, "fold in gently")
+  expect wrapped(passage, 200) == ["fold_in_gently"]
+  expect wrapped(passage, 50) == ["fold_in", "gently"]
+  expect wrapped(passage, 1) == ["fold", "in", "gently"]
+  expect wrapped(Passage {}, 50) == []
+}
+
+test "wraps Japanese between letters, but not before a comma" {
+  expect wrapped(Passage.of(:plain, "混ぜ、焼く"), 1) == ["混", "ぜ、", "焼", "く"]
+}
+
+test "a new line is always begun" {
+  var passage = Passage.of(:plain, "mix")
+  passage.add(:alert, "hold back", :new_line)
+  expect wrapped(passage, 999) == ["mix", "hold_back"]
+}
+
+test "wrapping keeps every word, and the fits give its lines" (samples: List<Sample>, extra: u8) {
+  passage = Passage.of(:plain, samples.map(sample => sample.text).join(" "))
+  width = passage.least_width() + extra
+  lines = passage.wrap(width)
+  expect lines.flat_map(line => line) == passage.words
+  expect lines.all(line => line.sum(word => word.gap + word.width) - line[0].gap <= width * 1000)
+  expect passage.fits(400).last_where(fit => fit.width <= width)?.line_count == lines.size
+}
