@@ -53,14 +53,17 @@ pub fn Grid.new(row_count: Size, spans: [Span]) -> Grid {
 }
 
 // Returns the least height of the table, given the height that each cell's text needs.
-pub fn Grid.height(self, needs: [Int]) -> Int {
+pub fn Grid.height(self, needs: [Int]) -> Int { @heights(needs)[@cells.size - 1] }
+
+// Returns the least height of each cell, which has to reach past all that goes into it.
+pub fn Grid.heights(self, needs: [Int]) -> List<Int> {
   var heights = List.filled(@cells.size, 0)
   for at, cell in @cells {
     heights[at] = max(heights[at], needs[at])
     if cell.parent is some(parent) { heights[parent] += heights[at] }
   }
 
-  heights[@cells.size - 1]
+  heights
 }
 
 // Returns the top of each row, and then the bottom of the last. A cell that needs more than its
