@@ -1,0 +1,92 @@
+// Decides what each panel's heading and cells say.
+import ./panels { Panel }
+import ./passage { Passage }
+import ./recipe { Draw, Portion, Recipe }
+
+// A shared panel is known by its place on the card, which gives it a letter and a color.
+pub type Role = ingredient | drawn_from(panel: Int) | step | last_step
+
+pub data Content { role: Role, amount: Passage = Passage {}, words: Passage }
+
+// `cells` has the rows and then the steps, as a Grid does. A card's only panel has no heading.
+pub data Wording { heading: Passage, cells: List<Content> }
+
+pub fn describe(recipe: Recipe, panels: [Panel]) -> List<Wording> {
+  panel_of = Map.of(List.filled_by(panels.size, at => at), at => (panels[at].step, at))
+  uses = describe_uses(recipe)
+  List.filled_by(panels.size, at => {
+    panel = panels[at]
+    var heading = Passage {}
+    if at < panels.size - 1 {
+      heading.add(:marker, letter(at))
+      heading.add(:strong, recipe.steps[panel.step].name)
+      heading.add(:aside, "— make once: {uses[panel.step].join(", ")}")
+    } else if at > 0 {
+      heading.add(:strong, recipe.steps[panel.step].name)
+    }
+
+    rows = panel.rows.map(row => match row {
+      :portion(portion) => describe_portion(recipe, portion)
+      :draw(draw) => describe_draw(recipe, draw, panel_of[draw.step])
+    })
+
+    steps = panel.spans.map(span => Content {
+      role: if span.step == panel.step { :last_step } else { :step },
+      words: describe_step(recipe, span.step),
+    })
+
+    Wording { heading, cells: rows + steps }
+  })
+}
+
+// A to Z, then AA, AB and so on.
+fn letter(panel: Int) -> Text {
+  last = Char(u8('A' + u8(panel % 26)))
+  if panel < 26 { "{last}" } else { "{letter(panel / 26 - 1)}{last}" }
+}
+
+// Says, for each step, where its result goes.
+fn describe_uses(recipe: Recipe) -> List<List<Text>> {
+  var uses = List.filled(recipe.steps.size, List<Text>())
+  for at, step in recipe.steps {
+    for input in step.inputs {
+      :draw(draw) = input else continue
+      uses[draw.step].push("{draw.share.mixed_text()} for step\u{a0}{at + 1}")
+    }
+  }
+
+  uses
+}
+
+fn describe_portion(recipe: Recipe, portion: Portion) -> Content {
+  ingredient = recipe.ingredients[portion.ingredient]
+  var words =
+    Passage.of(:plain, ingredient.name + if ingredient.note.is_empty() { "" } else { "," })
+  words.add(:aside, ingredient.note)
+
+  // A part of a worded amount already names the whole.
+  if portion.is_divided and ingredient.amount is :measured(total) {
+    words.add(:aside, "(of {total.text()})".replace(" ", "\u{a0}"))
+  }
+
+  Content { role: :ingredient, amount: Passage.of(:strong, portion.amount.text()), words }
+}
+
+fn describe_draw(recipe: Recipe, draw: Draw, panel: Int) -> Content {
+  var words = Passage.of(:marker, letter(panel))
+  words.add(:plain, recipe.steps[draw.step].name)
+  if draw.is_held { words.add(:alert, "held\u{a0}back") }
+  amount = Passage.of(:strong, "{draw.share.mixed_text()} batch")
+  Content { role: :drawn_from(panel), amount, words }
+}
+
+fn describe_step(recipe: Recipe, at: Size) -> Passage {
+  step = recipe.steps[at]
+  var words = Passage.of(:marker, "{at + 1}.")
+  words.add(:plain, step.action)
+  if step.hold_back is some(held) {
+    words.add(:alert, "hold back\u{a0}{held.share.mixed_text()} {held.purpose}", :new_line)
+  }
+
+  words
+}

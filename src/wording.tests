@@ -1,0 +1,57 @@
+import ./panels as arranging
+import ./resolve
+
+fn plain_text(words: Passage) -> Text {
+  words.words.map(word => word.text).join(" ").replace("\u{a0}", " ")
+}
+
+// Lists each panel's heading, and then its cells.
+fn said(text: Str) -> List<List<Text>> {
+  dish = resolve.read_recipe(text)
+  describe(dish, arranging.arrange(dish.steps)).map(panel => {
+    cells = panel.cells.map(cell => "{plain_text(cell.amount)}|{plain_text(cell.words)}")
+    [plain_text(panel.heading)] + cells
+  })
+}
+
+test "a part names its total, and a part that's set aside is called out" {
+  expect said("""
+    recipe: Test
+    ingredients:
+    butter: 250 g, cold
+    steps:
+    base = 1/3 of butter: melt
+    hold back 1/4 for the pass
+    sauce = base + rest of butter: whisk
+    """)
+    == [
+      [
+        "",
+        "83⅓ g|butter, cold (of 250 g)",
+        "166⅔ g|butter, cold (of 250 g)",
+        "|1. melt hold back ¼ for the pass",
+        "|2. whisk",
+      ],
+    ]
+}
+
+test "a shared panel says where it goes, and its rows say where they're from" {
+  expect said("""
+    recipe: Test
+    ingredients:
+    flour: 1 kg
+    steps:
+    dough = flour: knead
+    hold back 1/3
+    base = dough: roll
+    pie = base + held dough: cover
+    """)
+    == [
+      ["A dough — make once: ⅔ for step 2, ⅓ for step 3", "1 kg|flour", "|1. knead hold back ⅓"],
+      ["pie", "⅔ batch|A dough", "⅓ batch|A dough held back", "|2. roll", "|3. cover"],
+    ]
+}
+
+test "the letters don't run out" {
+  expect [0, 25, 26, 27, 701, 702].map(at => letter(at)) == ["A", "Z", "AA", "AB", "ZZ", "AAA"]
+}
