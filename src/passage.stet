@@ -87,11 +87,11 @@ pub fn Passage.measure(self, width: Int) -> Fit {
 
 pub fn Passage.least_width(self) -> Int { @measure(0).width }
 
-// Lists the ways to set the passage in at most `width`, narrowest first. If its longest word is
-// wider than that, there's just the narrowest way.
-pub fn Passage.fits(self, width: Int) -> List<Fit> {
+// Lists the ways to set the passage, from the narrowest to the one with the fewest lines.
+pub fn Passage.fits(self) -> List<Fit> {
   least = @least_width()
-  var found: List<Fit> = [@measure(max(width, least))]
+  unwrapped = @words.sum(word => word.gap + word.width).ceil_div(1000)
+  var found: List<Fit> = [@measure(unwrapped)]
   while found.last() is some(last) and last.width > least {
     narrower = @measure(last.width - 1)
     if narrower.line_count == last.line_count { _ = found.pop() }

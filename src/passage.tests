@@ -39,5 +39,5 @@ test "wrapping keeps every word, and the fits give its lines" (samples: List<Sam
   lines = passage.wrap(width)
   expect lines.flat_map(line => line) == passage.words
   expect lines.all(line => line.sum(word => word.gap + word.width) - line[0].gap <= width * 1000)
-  expect passage.fits(400).last_where(fit => fit.width <= width)?.line_count == lines.size
+  expect passage.fits().last_where(fit => fit.width <= width)?.line_count == lines.size
 }

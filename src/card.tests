@@ -1,0 +1,32 @@
+import ./resolve
+
+const toast = """
+  recipe: Toast
+  ingredients:
+  butter: 20 g
+  bread: 2 slices
+  steps:
+  toast = bread: grill on both sides until it is deep golden brown
+  plate = toast + butter: spread
+  """
+
+fn toast_card(width: Int) -> Card { lay_out(resolve.read_recipe(toast), width) }
+
+test "a wide card has one line in each row" {
+  card = toast_card(800)
+  expect card.width == 800 and card.height == 12 + 46 + 12 + 2 * 28 + 12
+  expect card.blocks.map(block => block.kind)
+    == [:title, :cell(:ingredient), :cell(:ingredient), :cell(:step), :cell(:last_step)]
+  expect card.blocks[1..].map(block => (block.area.y, block.area.height))
+    == [(70, 28), (98, 28), (70, 28), (70, 56)]
+}
+
+test "a narrow card wraps its text" {
+  card = toast_card(400)
+  expect card.width == 400 and card.blocks[3].lines.size > 1
+}
+
+test "a card grows no wider than its words need" {
+  least = toast_card(1).width
+  expect toast_card(least - 1).width == least and toast_card(least + 1).width == least + 1
+}
