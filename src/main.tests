@@ -1,0 +1,67 @@
+// These tests run the real main on a simulated machine.
+import server/scenarios { CommandResult, read_file, run_command, write_file }
+
+const tea = """
+  recipe: Tea & <toast>
+  ingredients:
+  leaves: 5 g
+  steps:
+  tea = leaves: steep </text> 3 min\u{7}
+  """
+
+fn with_tool(scene: fn()) {
+  scenarios.run(main, autostart: false, files: [("tea", tea)], scene)
+}
+
+fn refusal(exit_code: u8, message: Str) -> CommandResult {
+  CommandResult { exit_code, stderr: "prepcard: {message}\n" }
+}
+
+test "prints or saves the same card, from a file or from standard input" with scenarios {
+  with_tool(() => {
+    printed = run_command("tea")
+    expect printed.exit_code == 0 and printed.stderr == ""
+    expect printed.stdout.starts_with(`<svg xmlns="http://www.w3.org/2000/svg" width="800"`)
+    expect run_command("", input: tea) == printed and run_command("-", input: tea) == printed
+    expect run_command("tea -o card.svg") == CommandResult {}
+    expect read_file("card.svg") == printed.stdout
+  })
+}
+
+test "the chef's text can't break the image" with scenarios {
+  with_tool(() => {
+    image = run_command("tea").stdout
+    expect image.contains("<title>Tea &amp; &lt;toast&gt;</title>")
+    expect image.contains("steep &lt;/text&gt; 3 min\u{fffd}")
+  })
+}
+
+test "warns if the card can't be as narrow as was asked" with scenarios {
+  with_tool(() => {
+    expect run_command("tea -w 500").stdout.contains(`viewBox="0 0 500 `)
+    expect run_command("tea -w 50 -o card.svg")
+      == refusal(0, "the card is 184 pixels wide, as its words don't fit in 50")
+  })
+}
+
+test "a mistake leaves the old card alone" with scenarios {
+  with_tool(() => {
+    write_file("card.svg", "old")
+    expect run_command("-o card.svg", input: tea.replace("= leaves", "= 4 g leaves"))
+      == refusal(1, "line 3: no step uses the last 1 g of 'leaves'")
+    expect read_file("card.svg") == "old"
+  })
+}
+
+test "each other failure has its message and its exit code" with scenarios {
+  with_tool(() => {
+    write_file("latin1", [0xe9, 0x20])
+    expect run_command("latin1") == refusal(1, "the recipe isn't UTF-8 text")
+    expect run_command("", input: "") == refusal(1, "there's no title; begin with 'recipe: NAME'")
+    expect run_command("missing") == refusal(2, "\"missing\": no such file or folder")
+    expect run_command("tea -o ./tea") == refusal(2, "the card would overwrite the recipe")
+    expect run_command("tea -w 0").exit_code == 2
+    expect run_command("tea -o no/card.svg")
+      == refusal(3, "couldn't write the card: \"no/card.svg\": no such file or folder")
+  })
+}
