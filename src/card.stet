@@ -91,7 +91,7 @@ fn amount_width_of(cells: [Content]) -> Int {
 fn indent_of(cell: Content, amount_width: Int) -> Int {
   match cell.role {
     :ingredient | :drawn_from(_) => amount_width
-    :step | :last_step => 0
+    :step => 0
   }
 }
 
@@ -142,7 +142,7 @@ fn set_cell(cell: Content, area: Area, amount_width: Int) -> List<Line> {
   indent = indent_of(cell, amount_width)
   wrapped = cell.words.wrap(area.width - indent - 2 * padding)
   match cell.role {
-    :step | :last_step => set_lines(wrapped, area, area.x + area.width / 2, :middle, line_height)
+    :step => set_lines(wrapped, area, area.x + area.width / 2, :middle, line_height)
     :ingredient | :drawn_from(_) => set_lines(
       cell.amount.wrap(indent - padding),
       area,

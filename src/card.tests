@@ -16,7 +16,7 @@ test "a wide card has one line in each row" {
   card = toast_card(800)
   expect card.width == 800 and card.height == 12 + 46 + 12 + 2 * 28 + 12
   expect card.blocks.map(block => block.kind)
-    == [:title, :cell(:ingredient), :cell(:ingredient), :cell(:step), :cell(:last_step)]
+    == [:title, :cell(:ingredient), :cell(:ingredient), :cell(:step), :cell(:step)]
   expect card.blocks[1..].map(block => (block.area.y, block.area.height))
     == [(70, 28), (98, 28), (70, 28), (70, 56)]
 }

@@ -10,7 +10,7 @@ pub table Style | size: Int | is_bold: Bool {
   strong        | 16        | true
   marker        | 16        | true  // A step's number, or a panel's letter.
   aside         | 14        | false
-  alert         | 14        | true
+  alert         | 16        | true
 }
 
 // The widths of the ASCII characters from the space on, in thousandths of the font's size.

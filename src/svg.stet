@@ -45,7 +45,7 @@ fn colors_of(block: Block) -> Colors {
     :title => Colors { fill: ink, edge: ink, accent: "#fff", is_dark: true }
     :heading => Colors { fill: theme.deep, edge: theme.deep, accent: "#fff", is_dark: true }
     :notes | :cell(:ingredient) => Colors { fill: "#fff", accent: theme.deep }
-    :cell(:step) | :cell(:last_step) => Colors { fill: theme.pale, accent: theme.deep }
+    :cell(:step) => Colors { fill: theme.pale, accent: theme.deep }
     :cell(:drawn_from(panel)) => Colors { fill: theme_of(panel).pale, accent: theme_of(panel).deep }
   }
 }

@@ -4,7 +4,7 @@ import ./passage { Passage }
 import ./recipe { Draw, Portion, Recipe }
 
 // A shared panel is known by its place on the card, which gives it a letter and a color.
-pub type Role = ingredient | drawn_from(panel: Int) | step | last_step
+pub type Role = ingredient | drawn_from(panel: Int) | step
 
 pub data Content { role: Role, amount: Passage = Passage {}, words: Passage }
 
@@ -18,9 +18,9 @@ pub fn describe(recipe: Recipe, panels: [Panel]) -> List<Wording> {
     panel = panels[at]
     var heading = Passage {}
     if at < panels.size - 1 {
-      heading.add(:marker, letter(at))
+      heading.add(:marker, label(at))
       heading.add(:strong, recipe.steps[panel.step].name)
-      heading.add(:aside, "— make once: {uses[panel.step].join(", ")}")
+      heading.add(:plain, "— make once: {uses[panel.step].join(", ")}")
     } else if at > 0 {
       heading.add(:strong, recipe.steps[panel.step].name)
     }
@@ -30,14 +30,15 @@ pub fn describe(recipe: Recipe, panels: [Panel]) -> List<Wording> {
       :draw(draw) => describe_draw(recipe, draw, panel_of[draw.step])
     })
 
-    steps = panel.spans.map(span => Content {
-      role: if span.step == panel.step { :last_step } else { :step },
-      words: describe_step(recipe, span.step),
-    })
+    steps =
+      panel.spans.map(span => Content { role: :step, words: describe_step(recipe, span.step) })
 
     Wording { heading, cells: rows + steps }
   })
 }
+
+// Without its brackets, "A béchamel" would read as a phrase.
+fn label(panel: Int) -> Text { "[{letter(panel)}]" }
 
 // A to Z, then AA, AB and so on.
 fn letter(panel: Int) -> Text {
@@ -73,7 +74,7 @@ fn describe_portion(recipe: Recipe, portion: Portion) -> Content {
 }
 
 fn describe_draw(recipe: Recipe, draw: Draw, panel: Int) -> Content {
-  var words = Passage.of(:marker, letter(panel))
+  var words = Passage.of(:marker, label(panel))
   words.add(:plain, recipe.steps[draw.step].name)
   if draw.is_held { words.add(:alert, "held\u{a0}back") }
   amount = Passage.of(:strong, "{draw.share.mixed_text()} batch")
@@ -83,10 +84,25 @@ fn describe_draw(recipe: Recipe, draw: Draw, panel: Int) -> Content {
 fn describe_step(recipe: Recipe, at: Size) -> Passage {
   step = recipe.steps[at]
   var words = Passage.of(:marker, "{at + 1}.")
-  words.add(:plain, step.action)
+  words.add(:plain, with_units_attached(step.action))
   if step.hold_back is some(held) {
     words.add(:alert, "hold back\u{a0}{held.share.mixed_text()} {held.purpose}", :new_line)
   }
 
   words
+}
+
+const short_units: List<Text> = ["s", "sec", "min", "h", "hr", "°c", "°f", "mm", "cm", "g", "ml"]
+
+// Keeps a line from ending between a number and its unit, as in "2 h".
+fn with_units_attached(action: Str) -> Text {
+  var text = ""
+  for word in action.words() {
+    follows_number = text.bytes.last() is some(last) and last.is_digit()
+    is_unit = short_units.has(word.trim_chars(ascii_set(",.;)")).lower_ascii())
+    text.add(if follows_number and is_unit { "\u{a0}" } else { " " })
+    text.add(word)
+  }
+
+  text
 }

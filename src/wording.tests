@@ -47,11 +47,16 @@ test "a shared panel says where it goes, and its rows say where they're from" {
     pie = base + held dough: cover
     """)
     == [
-      ["A dough — make once: ⅔ for step 2, ⅓ for step 3", "1 kg|flour", "|1. knead hold back ⅓"],
-      ["pie", "⅔ batch|A dough", "⅓ batch|A dough held back", "|2. roll", "|3. cover"],
+      ["[A] dough — make once: ⅔ for step 2, ⅓ for step 3", "1 kg|flour", "|1. knead hold back ⅓"],
+      ["pie", "⅔ batch|[A] dough", "⅓ batch|[A] dough held back", "|2. roll", "|3. cover"],
     ]
 }
 
 test "the letters don't run out" {
   expect [0, 25, 26, 27, 701, 702].map(at => letter(at)) == ["A", "Z", "AA", "AB", "ZZ", "AAA"]
+}
+
+test "a time or a temperature stays on one line" {
+  expect with_units_attached("bake 40 min, at 190 °C in 2 tins").trim()
+    == "bake 40\u{a0}min, at 190\u{a0}°C in 2 tins"
 }
