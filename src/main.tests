@@ -65,3 +65,26 @@ test "each other failure has its message and its exit code" with scenarios {
       == refusal(3, "couldn't write the card: \"no/card.svg\": no such file or folder")
   })
 }
+
+const examples = embed "../examples/"
+
+test "every example fits the usual width" with scenarios {
+  with_tool(() => {
+    for (name, contents) in examples {
+      if not name.ends_with(".recipe") { continue }
+      write_file("example", contents)
+      expect run_command("example -o card.svg") == CommandResult {}
+    }
+  })
+}
+
+const lasagne: [u8] = embed "../examples/lasagne.recipe"
+
+// Changes one byte, or cuts the recipe short there. Only a panic or a hang fails this test.
+test "a damaged recipe is drawn or refused" (position: u16, new_byte: u8?) {
+  var input = copy lasagne
+  index = Int(position) % input.size
+  if new_byte is some(byte) { input[index] = byte } else { input.truncate(index) }
+  recipe = resolve.read_recipe(input.utf8_lossy()) catch _ { return }
+  expect svg.draw(card.lay_out(recipe, 800)).ends_with("</svg>\n")
+}

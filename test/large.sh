@@ -1,0 +1,44 @@
+#!/bin/sh
+# Runs the built program on recipes far larger than any kitchen's.
+set -eu
+
+# Prints a recipe of $1 steps, each of which adds one ingredient to the step before it.
+chain() {
+  awk -v n="$1" 'BEGIN {
+    print "recipe: Chain\ningredients:"
+    for (i = 1; i <= n; i++) print "i" i ": 1 g"
+    print "steps:\ns1 = i1: stir"
+    for (i = 2; i <= n; i++) print "s" i " = s" (i - 1) " + i" i ": whisk until pale, then fold"
+  }'
+}
+
+# Prints a recipe of $1 preparations that are each used twice, and share a kilo of salt.
+shared() {
+  awk -v n="$1" 'BEGIN {
+    print "recipe: Shared\ningredients:\nsalt: 1 kg\nsteps:"
+    for (i = 1; i <= n; i++) {
+      print "a" i " = 1/" n " of salt" before ": stir\nhold back 1/3\nb" i " = a" i ": bake"
+      before = " + b" i " + held a" i
+    }
+    print "dish = " substr(before, 4) ": serve"
+  }'
+}
+
+expect_count() {
+  found=$(grep -c -- "$2" card.svg)
+  [ "$found" = "$1" ] || { echo "expected $1 of '$2', but found $found"; exit 1; }
+}
+
+chain 4000 | "$PROGRAM" -o card.svg 2> err
+expect_count 8001 '<g>'
+grep -q "pixels wide, as its words don't fit in 800" err
+
+shared 10000 | "$PROGRAM" -o card.svg
+expect_count 10000 'make once'
+expect_count 10000 '>1/10000 kg<'
+
+code=0
+chain 5000 | "$PROGRAM" > out 2> err || code=$?
+[ "$code" = 1 ]
+[ ! -s out ]
+grep -q 'too many steps follow one another' err
