@@ -116,15 +116,20 @@ fn share_of_ingredient(name: Str, total: Amount, taker: Taker) -> Fraction? {
       message: "only a step's result can be held; write 'rest of {name}'",
     }
     :measured(wanted) => {
-      if total is :measured(all) and all.has_unit(wanted.unit) {
-        return wanted.number.over(all.number) else fail too_fine(line, name)
+      refusal = "can't take {wanted.text()} from {total.text()} of '{name}'"
+      :measured(all) = total else fail Mistake {
+        line,
+        message: "{refusal}, as that isn't one number and a unit; take a share, as in '1/2 of {name}'",
       }
 
-      fail Mistake {
-        line,
-        message: "can't take {wanted.text()} from {total.text()} of '{name}'; "
-          + "use the same unit, or a share such as '1/2 of {name}'",
+      if not all.has_unit(wanted.unit) {
+        fail Mistake {
+          line,
+          message: "{refusal}; use the same unit, or a share, as in '1/2 of {name}'",
+        }
       }
+
+      wanted.number.over(all.number) else fail too_fine(line, name)
     }
   }
 }
