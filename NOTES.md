@@ -12,3 +12,20 @@
 4. Nothing that the chef listed is missing from the card. A recipe that doesn't add up is refused, with the line to mend.
 5. Every word is inside its own cell, and no cell covers another.
 6. The card is no taller than it has to be at its width.
+
+## Other rules that a user would notice
+- A step's rows are in the order in which the step names them, and steps are numbered in the chef's order.
+- Shared panels come first, in the order in which they're finished. The dish is last.
+- A step's name is only shown if it heads a panel.
+- Names ignore case, can't be repeated, and can't have `:`, `+` or `=` in them. A step can't name the same thing twice.
+- An ingredient that no step uses is refused, and so is any step but the last whose result isn't used.
+- Numbers are written as `3`, `0.25`, `3/4`, `1 1/2` or `1½`. A dot is always a decimal point.
+- Units are never converted, and their case counts. Common words such as cup and cups match each other.
+- A part of a decimal amount is shown as a decimal if four places are exact, and otherwise as a fraction. Nothing is rounded.
+- An amount that isn't one number and a unit, such as `2-3 cloves` or `1,5 kg`, is shown as written. It can only be divided by shares, as in "½ of 2-3 cloves".
+- An ingredient with no amount, or with `to taste` or `as needed`, can go into any number of steps, and can't be divided.
+- An ingredient's note is repeated unchanged on each of its rows.
+- A preparation has no stated amount, so it's divided and held back by shares only. A step holds back one part, and one later step may take it.
+- `1/2 of lemons` is half of all the lemons, and `1/2 lemons` is half of one. From 1 up, both are counts.
+- The program refuses fractions that need more than 64 bits, more than 4,096 steps in a line in one panel, and a `--width` above 1,000,000.
+- A refused recipe leaves any old card alone, and a card never overwrites the recipe file that was named.

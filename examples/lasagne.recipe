@@ -9,8 +9,8 @@ ingredients:
   carrots: 2, diced
   celery: 3 stalks, diced
   red wine: 300 ml
-  passata: 1.4 l
-  milk: 1.5 l
+  passata: 1.4 L
+  milk: 1.5 L
   butter: 150 g
   flour: 120 g
   nutmeg: a pinch

@@ -79,6 +79,12 @@ test "every example fits the usual width" with scenarios {
 }
 
 const lasagne: [u8] = embed "../examples/lasagne.recipe"
+const lasagne_card: [u8] = embed "../examples/lasagne.svg"
+
+test "the card in README.md is the one that the program draws" {
+  expect svg.draw(card.lay_out(resolve.read_recipe(lasagne.utf8_lossy()), 800))
+    == lasagne_card.utf8_lossy()
+}
 
 // Changes one byte, or cuts the recipe short there. Only a panic or a hang fails this test.
 test "a damaged recipe is drawn or refused" (position: u16, new_byte: u8?) {
