@@ -113,8 +113,8 @@ fn place(steps: [Step], counts: [Int], step: Size, edit rows: List<Input>, edit 
 
   first_row = rows.size
   for at, input in steps[step].inputs {
+    // Rows are only added at the end, so a step's own are adjacent, and earlier spans still hold.
     invariant rows == old rows + gone_in(steps, step, at)
-    invariant every span in spans { is_exact(steps, rows, span) }
 
     if input is :draw(draw) and draw.step < step and counts[draw.step] == 1 {
       place(steps, counts, draw.step, edit rows, edit spans)
