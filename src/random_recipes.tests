@@ -3,17 +3,39 @@
 import random
 
 // A step takes `weight` parts in `of` from a source. Ingredient 3 is named i3, and step 3 is s3.
-pub data Use { source: Int, step: Int, weight: Int, of: Int }
+pub data Use { source: Int, step: Int, weight: Int, of: Int, is_held: Bool = false }
+
+// `top / bottom` of a unit, which is empty for a count.
+pub data Quantity { top: Int, bottom: Int, unit: Text, is_decimal: Bool = false }
+
+pub type Stated = measured(Quantity) | worded(Text) | open(Text)
 
 pub data Model {
-  grams: List<Int>,
+  stated: List<Stated>,
   portions: List<Use>,
   draws: List<Use>,
+  held_back: Map<Int, (Int, Int)>,  // The share that a step holds back, whether or not it's used.
   actions: List<Text>,
   text: Text,
 }
 
 const verbs: List<Text> = ["stir", "until", "WWWWW", "caramelize", "a", "sauté", "well"]
+const worded: List<Text> = ["2-3 cloves", "1 lb 4 oz", "1,5 kg", "a good handful or two"]
+const open: List<Text> = ["", "to taste", "as needed"]
+
+fn pick(edit rng: random.Rng, texts: [Text]) -> Text { texts[rng.below(texts.size)] }
+
+fn random_amount(edit rng: random.Rng) -> Stated {
+  top = rng.between(1, if rng.chance(0.5) { 12 } else { 500 })
+  match rng.below(6) {
+    0 => :measured(Quantity { top, bottom: 1, unit: "g" })
+    1 => :measured(Quantity { top, bottom: 1, unit: "" })
+    2 => :measured(Quantity { top, bottom: rng.between(2, 8), unit: "cup" })
+    3 => :measured(Quantity { top, bottom: 10.pow(rng.between(1, 3)), unit: "l", is_decimal: true })
+    4 => :worded(pick(edit rng, worded))
+    else => :open(pick(edit rng, open))
+  }
+}
 
 // Shares `source` among up to three of the steps from `first` up to `end`. `first` always gets some
 // if `is_needed` is true.
@@ -38,74 +60,145 @@ fn share_out(
   })
 }
 
+// Shares out a step's result. It may hold a part back, for its last taker or to be set aside.
+fn Model.add_draws(edit self, edit rng: random.Rng, step: Int, step_count: Int) {
+  var draws = share_out(edit rng, step, step + 1, step_count, false)
+  if draws.size > 1 and rng.chance(0.4) {
+    edit held = draws[draws.size - 1]
+    held.is_held = true
+    @held_back[step] = (held.weight, held.of)
+  } else if rng.chance(0.3) {
+    aside = rng.between(1, 3)
+    for edit draw in draws { draw.of += aside }
+    @held_back[step] = (aside, draws[0].of)
+  }
+
+  @draws.append(draws)
+}
+
 pub fn random_recipe(seed: u32, step_count: Size) -> Model {
-  var rng = random.new(seed), portions = List<Use>(), draws = List<Use>(), grams = List<Int>()
+  var rng = random.new(seed)
+  var model = Model { stated: [], portions: [], draws: [], held_back: Map(), actions: [], text: "" }
   for step in 0..step_count {
-    if step < step_count - 1 {
-      draws.append(share_out(edit rng, step, step + 1, step_count, false))
-    }
-
-    least = if draws.any(draw => draw.step == step) { 0 } else { 1 }
+    if step < step_count - 1 { model.add_draws(edit rng, step, step_count) }
+    least = if model.draws.any(draw => draw.step == step) { 0 } else { 1 }
     for _ in 0..rng.between(least, 3) {
-      portions.append(share_out(edit rng, grams.size, step, step_count, true))
-      grams.push(rng.between(1, 500))
+      model.portions.append(share_out(edit rng, model.stated.size, step, step_count, true))
+      model.stated.push(random_amount(edit rng))
     }
+
+    model.actions.push(List.filled_by(rng.between(1, 12), _ => pick(edit rng, verbs)).join(" "))
   }
 
-  var ingredients = List.filled_by(grams.size, at => "i{at}: {grams[at]} g"), steps = List<Text>()
-  var actions = List<Text>()
-  for step in 0..step_count {
-    var uses = List<Text>()
-    for use in portions {
-      if use.step == step {
-        uses.push(write_portion(edit rng, use, portions, grams[use.source]))
-      }
-    }
-
-    for use in draws {
-      if use.step == step { uses.push(write_draw(use, draws)) }
-    }
-
-    rng.shuffle(edit uses)
-    action = List.filled_by(rng.between(1, 12), _ => Text(verbs[rng.below(verbs.size)])).join(" ")
-    steps.push("s{step} = {uses.join(" + ")}: {action}")
-    if held_part(step, draws) is some(held) { steps.push("hold back {held.weight}/{held.of}") }
-
-    actions.push(action)
-  }
+  var ingredients = List.filled_by(model.stated.size, at => match model.stated[at] {
+    :measured(all) => "i{at}: {write_quantity(edit rng, all)}"
+    :worded(words) | :open(words) => "i{at}: {words}"
+  })
 
   rng.shuffle(edit ingredients)
-  text = "recipe: Random\ningredients:\n{ingredients.join("\n")}\nsteps:\n{steps.join("\n")}"
-  Model { grams, portions, draws, actions, text }
+  steps = List.filled_by(step_count, step => model.write_step(edit rng, step))
+  model.text = "recipe: Random\ningredients:\n{ingredients.join("\n")}\nsteps:\n{steps.join("\n")}"
+  model
 }
 
-fn write_portion(edit rng: random.Rng, use: Use, portions: [Use], grams: Int) -> Text {
+fn Model.write_step(self, edit rng: random.Rng, step: Int) -> Text {
+  var uses = List<Text>()
+  for use in @portions {
+    if use.step == step { uses.push(@write_portion(edit rng, use)) }
+  }
+
+  for use in @draws {
+    if use.step == step { uses.push(@write_draw(edit rng, use)) }
+  }
+
+  rng.shuffle(edit uses)
+  line = "s{step} = {uses.join(" + ")}: {@actions[step]}"
+  (weight, of) = @held_back.get(step) else return line
+  "{line}\nhold back {write_fraction(edit rng, weight, of)} for later"
+}
+
+fn Model.write_portion(self, edit rng: random.Rng, use: Use) -> Text {
   name = "i{use.source}"
-  if use.weight == use.of { return name }
-  if portions.first_where(other => other.source == use.source) == use and rng.chance(0.5) {
-    return "rest of {name}"
-  }
-
-  if rng.chance(0.5) {
-    "{use.weight}/{use.of} of {name}"
+  if use.weight == use.of or @stated[use.source] is :open(_) { return name }
+  if is_first(use, @portions) and rng.chance(0.5) { return "rest of {name}" }
+  if @stated[use.source] is :measured(all) and rng.chance(0.5) {
+    "{write_quantity(edit rng, all.part(use))} {name}"
   } else {
-    "{grams * use.weight}/{use.of} g {name}"
+    "{write_fraction(edit rng, use.weight, use.of)} of {name}"
   }
 }
 
-// A step that's used just twice holds back the second part.
-fn held_part(step: Int, draws: [Use]) -> Use? {
-  [_, second] = draws.filter(draw => draw.source == step) else return none
-  second
-}
-
-fn write_draw(use: Use, draws: [Use]) -> Text {
+fn Model.write_draw(self, edit rng: random.Rng, use: Use) -> Text {
   name = "s{use.source}"
-  if held_part(use.source, draws) is some(held) {
-    return if held == use { "held {name}" } else { name }
-  }
+  if use.is_held { return "held {name}" }
+  if is_first(use, @draws) and rng.chance(0.4) { return "rest of {name}" }
+  if @draws.count(other => other.source == use.source and not other.is_held) == 1 { return name }
+  "{write_fraction(edit rng, use.weight, use.of)} of {name}"
+}
 
-  if use.weight == use.of { name } else { "{use.weight}/{use.of} of {name}" }
+// Only one use of each source may ask for the rest.
+fn is_first(use: Use, uses: [Use]) -> Bool {
+  uses.first_where(other => other.source == use.source) == use
+}
+
+fn write_quantity(edit rng: random.Rng, quantity: Quantity) -> Text {
+  number = quantity.decimal() else write_fraction(edit rng, quantity.top, quantity.bottom)
+  "{number} {quantity.counted_unit()}"
+}
+
+fn write_fraction(edit rng: random.Rng, top: Int, bottom: Int) -> Text {
+  if rng.chance(0.5) { "{top}/{bottom}" } else { mixed_number(top, bottom) }
+}
+
+pub const signs: List<(Text, Text)> = [
+  ("1/2", "½"),
+  ("1/3", "⅓"),
+  ("2/3", "⅔"),
+  ("1/4", "¼"),
+  ("3/4", "¾"),
+  ("1/8", "⅛"),
+  ("3/8", "⅜"),
+  ("5/8", "⅝"),
+  ("7/8", "⅞"),
+]
+
+pub fn mixed_number(top: Int, bottom: Int) -> Text {
+  if top % bottom == 0 { return "{top / bottom}" }
+  whole = if top > bottom { "{top / bottom}" } else { "" }
+  part = "{top % bottom / top.gcd(bottom)}/{bottom / top.gcd(bottom)}"
+  (_, sign) = signs.first_where(each => each.0 == part) else return "{whole} {part}".trim()
+  whole + sign
+}
+
+fn Quantity.part(self, use: Use) -> Quantity {
+  Quantity { ..self, top: @top * use.weight, bottom: @bottom * use.of }
+}
+
+// Writes a decimal amount to four places, if those are exact.
+fn Quantity.decimal(self) -> Text? {
+  if not @is_decimal or @top * 10_000 % @bottom != 0 { return none }
+  "{@top / @bottom}.{(@top * 10_000 / @bottom % 10_000).zero_pad(4)}"
+}
+
+fn Quantity.counted_unit(self) -> Text {
+  if @unit == "cup" and @top > @bottom { "cups" } else { @unit }
+}
+
+fn Quantity.shown(self) -> Text {
+  number = @decimal()?.without_trailing_zeros() else mixed_number(@top, @bottom)
+  "{number} {@counted_unit()}".trim()
+}
+
+// The amount and the words that a portion's row should show.
+pub fn Model.portion_row(self, use: Use) -> (Text, Text) {
+  name = "i{use.source}"
+  is_divided = use.weight < use.of
+  match @stated[use.source] {
+    :measured(all) if is_divided => (all.part(use).shown(), "{name} (of {all.shown()})")
+    :measured(all) => (all.shown(), name)
+    :worded(words) if is_divided => ("{mixed_number(use.weight, use.of)} of {words}", name)
+    :worded(words) | :open(words) => (words, name)
+  }
 }
 
 pub fn Model.is_shared(self, step: Int) -> Bool { @draws.count(draw => draw.source == step) > 1 }

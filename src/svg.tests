@@ -1,13 +1,12 @@
 // These tests read the rules back from the finished image, by where its boxes and its text are.
 import ./card { Area, lay_out }
-import ./fraction { Fraction }
-import ./random_recipes { Model, random_recipe }
+import ./random_recipes { Model, Use, mixed_number, random_recipe, signs }
 import ./resolve
 
 type StepCount = Int where 1 <= it <= 9
 
-// `words` has all of a box's text, and `inks` has the room that each line takes.
-data Drawn { area: Area, words: List<Text>, inks: List<Area> }
+// `words` has all of a box's text but its amount, and `inks` has the room that each line takes.
+data Drawn { area: Area, amount: Text, words: List<Text>, inks: List<Area> }
 
 fn attribute(tag: Str, name: Str) -> Text {
   (_, some(rest)) = tag.cut_text(" {name}=\"") else panic("no {name} in {tag}")
@@ -17,8 +16,10 @@ fn attribute(tag: Str, name: Str) -> Text {
 fn number(tag: Str, name: Str) -> Int { attribute(tag, name).to_int() else panic("not a number") }
 
 fn read_box(group: Str) -> Drawn {
-  var words = List<Text>(), inks = List<Area>()
+  var amount = List<Text>(), words = List<Text>(), inks = List<Area>()
   for line in group.split_text("<text").list()[1..] {
+    anchor = attribute(line, "text-anchor")
+    edit found = if anchor == "end" { amount } else { words }
     var thousandths = 0, size = 0
     for run in line.split_text("<tspan").list()[1..] {
       text = (run.cut('>').1 else panic("an open tag")).cut('<').0
@@ -28,11 +29,11 @@ fn read_box(group: Str) -> Drawn {
       ) else panic("an unknown style")
       thousandths += style.width(text)
       size = max(size, style.size)
-      for word in text.words() { words.push(word.replace("\u{a0}", " ")) }
+      for word in text.words() { found.push(word.replace("\u{a0}", " ")) }
     }
 
     width = thousandths.ceil_div(1000)
-    before = match attribute(line, "text-anchor") {
+    before = match anchor {
       "end" => width
       "middle" => width / 2
       else => 0
@@ -53,7 +54,7 @@ fn read_box(group: Str) -> Drawn {
     height: number(group, "height"),
   }
 
-  Drawn { area, words, inks }
+  Drawn { area, amount: amount.join(" "), words, inks }
 }
 
 fn image_of(model: Model, width: Int) -> Text {
@@ -70,25 +71,44 @@ fn step_box(boxes: [Drawn], step: Int) -> Drawn {
   only
 }
 
-// Returns the name and the amount in each row that lies beside `area`.
-fn rows_beside(boxes: [Drawn], area: Area) -> List<(Text, Int, Int)> {
+// Returns the amount and the words of each row that lies beside `area`. A row begins as far left as
+// the title does.
+fn rows_beside(boxes: [Drawn], area: Area) -> List<(Text, Text)> {
   boxes
+    .filter(box => box.area.x == boxes[0].area.x)
     .filter(box => box.area.y < area.y + area.height and area.y < box.area.y + box.area.height)
-    .filter_map(box => {
-      name = match try box.words.get(1) {
-        "g" => box.words[2]
-        "batch" => box.words[3]
-        else => return none
-      }
-
-      amount = fraction.parse(box.words[0]) else panic("not an amount")
-      row(name, amount.top, amount.bottom)
-    })
+    .map(box => (box.amount, box.words.join(" ")))
     .sorted()
 }
 
-fn row(name: Str, top: Int, bottom: Int) -> (Text, Int, Int) {
-  (name, top / top.gcd(bottom), bottom / top.gcd(bottom))
+// Shared steps are lettered in the order in which they're finished.
+fn label_of(model: Model, step: Int) -> Text {
+  earlier = List.filled_by(step, at => at).count(at => model.is_shared(at))
+  "[{"ABCDEFGH"[earlier..earlier + 1]}] s{step}"
+}
+
+fn draw_row(model: Model, use: Use) -> (Text, Text) {
+  words = label_of(model, use.source) + if use.is_held { " held back" } else { "" }
+  ("{mixed_number(use.weight, use.of)} batch", words)
+}
+
+test "the random recipes have every kind of amount, and every way to take one" {
+  models = List.filled_by(100, seed => random_recipe(u32(seed), 6))
+  phrase = each(
+    "0 l\n",
+    "0 l i",
+    "cups i",
+    "½",
+    ": 2-3 cloves",
+    ": to taste",
+    "rest of i",
+    "rest of s",
+    "held s",
+  )
+  expect models.any(model => model.text.contains(phrase))
+
+  // Some part is set aside.
+  expect models.any(model => model.held_back.size > model.draws.count(use => use.is_held))
 }
 
 test "each step is drawn once, beside exactly what has gone into it" (seed: u32, steps: StepCount) {
@@ -98,23 +118,61 @@ test "each step is drawn once, beside exactly what has gone into it" (seed: u32,
     portions = model.portions.filter(use => model.merges_into(use.step, step))
     draws =
       model.draws.filter(use => model.is_shared(use.source) and model.merges_into(use.step, step))
-    expected = portions.map(
-      use => row("i{use.source}", model.grams[use.source] * use.weight, use.of)
-    ) + draws.map(use => row("s{use.source}", use.weight, use.of))
+    expected = portions.map(use => model.portion_row(use)) + draws.map(use => draw_row(model, use))
     box = step_box(boxes, step)
     expect rows_beside(boxes, box.area) == expected.sorted()
-    expect box.words[1..].join(" ").starts_with(model.actions[step])
+    held = model.held_back.get(step)
+      .map(share => " hold back {mixed_number(share.0, share.1)} for later")
+    expect box.words[1..].join(" ") == model.actions[step] + (held else "")
   }
+}
+
+// Every amount on a random card is a whole number of these parts. Its bottom is a stated one, which
+// divides 21,000, times a sum of weights, which is at most 18.
+const parts_in_one = 21_000 * 12_252_240
+
+// Adds up the numbers that an amount begins with, as in "2 5/12 cups".
+fn parts_in(amount: Str) -> Int {
+  var spelled = Text(amount), parts = 0
+  for (plain, sign) in signs { spelled = spelled.replace(sign, " {plain}") }
+  for word in spelled.words() {
+    (top, bottom) = word.cut('/')
+    digits = top.replace(".", "").to_int() else break
+    scale = 10.pow(top.cut('.').1?.size else 0) * (bottom?.to_int() else 1)
+    expect parts_in_one % scale == 0
+    parts += digits * (parts_in_one / scale)
+  }
+
+  parts
 }
 
 test "the amounts on the card add back to the chef's" (seed: u32, steps: StepCount) {
   model = random_recipe(seed, steps)
-  rows =
-    rows_beside(boxes_in(image_of(model, 800)), Area { x: 0, y: 0, width: 1, height: 1_000_000 })
-  denominator = 360_360  // Every number up to 15 divides this, and no weights add up to more.
-  for at, grams in model.grams {
-    parts = rows.filter(((name, _, _)) => name == "i{at}")
-    expect parts.sum(((_, top, bottom)) => top * (denominator / bottom)) == grams * denominator
+  boxes = boxes_in(image_of(model, 800))
+  for at, stated in model.stated {
+    amounts = boxes.filter(box => box.words[0] == "i{at}").map(box => box.amount)
+    match stated {
+      :measured(all) =>
+        expect amounts.sum(amount => parts_in(amount)) == all.top * parts_in_one / all.bottom
+      :worded(words) if amounts.size > 1 => {
+        expect amounts.all(amount => amount.ends_with(" of {words}"))
+        expect amounts.sum(amount => parts_in(amount)) == parts_in_one
+      }
+      :worded(words) | :open(words) =>
+        expect amounts.size > 0 and amounts.all(amount => amount == words)
+    }
+  }
+}
+
+test "a shared batch's rows and what's set aside add back to one" (seed: u32, steps: StepCount) {
+  model = random_recipe(seed, steps)
+  boxes = boxes_in(image_of(model, 800))
+  for step in 0..steps {
+    if not model.is_shared(step) { continue }
+    rows = boxes.filter(box => box.amount.ends_with("batch") and box.words[1] == "s{step}")
+    held = parts_in(step_box(boxes, step).words.join(" ").cut_text("hold back").1 else "")
+    aside = if rows.any(row => row.words.has("held back")) { 0 } else { held }
+    expect rows.sum(row => parts_in(row.amount)) + aside == parts_in_one
   }
 }
 
@@ -122,13 +180,18 @@ test "a shared step ends a panel, whose letter its rows give" (seed: u32, steps:
   model = random_recipe(seed, steps)
   boxes = boxes_in(image_of(model, 800))
   for step in 0..steps - 1 {
-    headings = boxes.filter(box => box.words[0].starts_with("[") and box.words[1] == "s{step}")
+    headings = boxes.filter(box => box.amount.is_empty() and box.words.get(1) == "s{step}")
     expect headings.size == if model.is_shared(step) { 1 } else { 0 }
     heading = headings.first() else continue
     last = step_box(boxes, step).area
     expect last.y == heading.area.y + heading.area.height
     expect last.x + last.width == heading.area.x + heading.area.width
-    expect boxes.all(box => box.words.get(3) != "s{step}" or box.words[2] == heading.words[0])
+    expect boxes.all(box => box.words.get(1) != "s{step}" or box.words[0] == heading.words[0])
+    uses = model.draws
+      .filter(use => use.source == step)
+      .sorted_by(use => use.step)
+      .map(use => "{mixed_number(use.weight, use.of)} for step {use.step + 1}")
+    expect heading.words.join(" ") == "{label_of(model, step)} — make once: {uses.join(", ")}"
   }
 }
 
