@@ -1,19 +1,14 @@
 // Lays out the whole card, as boxes and lines of text. Every size is in pixels.
-import ./columns { Shape, Table }
+import ./columns { Budget, Table }
 import ./grid { Grid }
 import ./panels
 import ./passage { Passage, Word }
 import ./recipe { Heading, Recipe }
+import ./strip { Strip, indent_of, leading, line_height, padding }
 import ./wording { Content, Role }
 
 const margin = 12
-const padding = 8  // This is at each side of a cell's text.
-const leading = 4  // This is above and below it.
-const line_height = 20
 const title_line_height = 30
-
-// A longer amount wraps, so that "a good handful" doesn't take room from every other row.
-const usual_amount_width = 84
 
 pub type Anchor = start | middle | end
 
@@ -34,21 +29,17 @@ pub fn lay_out(dish: Recipe, wanted_width: Int) -> Card {
   wordings = wording.describe(dish, arranged)
   title = title_of(dish.heading)
   notes = notes_of(dish.heading)
-  amount_width = amount_width_of(wordings.flat_map(panel => panel.cells))
 
   var width = wanted_width - 2 * margin
   for banner in [title, notes] + wordings.map(panel => panel.heading) {
     width = max(width, banner.least_width() + 2 * padding)
   }
 
-  tables = List.filled_by(
-    arranged.size,
-    at => Table(
-      Grid(arranged[at].rows.size, arranged[at].spans),
-      wordings[at].cells.map(cell => shapes_of(cell, amount_width)),
-    ),
-  )
-  for each in tables { width = max(width, each.least_width()) }
+  grids = arranged.map(panel => Grid(panel.rows.size, panel.spans))
+  usual = Strip.usual(grids, wordings)
+  width = max(width, usual.least_width())
+  var budget = Budget {}
+  amounts = strip.choose(usual, grids, wordings, width, edit budget)
 
   var card = Card {
     title: dish.heading.title,
@@ -63,7 +54,7 @@ pub fn lay_out(dish: Recipe, wanted_width: Int) -> Card {
     panel: Int? = if at < wordings.size - 1 { at } else { none }
     card.height += margin
     card.add_banner(:heading, panel, words.heading)
-    card.add_table(panel, tables[at], words.cells, amount_width)
+    card.add_table(panel, amounts.tables[at], words.cells, amounts.width)
   }
 
   card.height += margin
@@ -80,27 +71,6 @@ fn notes_of(heading: Heading) -> Passage {
   var notes = Passage {}
   for note in heading.notes { notes.add(:plain, note, :new_line) }
   notes
-}
-
-// Amounts line up down the whole card. This includes the gap after them, if there are any.
-fn amount_width_of(cells: [Content]) -> Int {
-  widest = cells.map(cell => cell.amount.measure(usual_amount_width).width).max()
-  if widest is some(width) and width > 0 { width + padding } else { 0 }
-}
-
-fn indent_of(cell: Content, amount_width: Int) -> Int {
-  match cell.role {
-    :ingredient | :drawn_from(_) => amount_width
-    :step => 0
-  }
-}
-
-fn shapes_of(cell: Content, amount_width: Int) -> List<Shape> {
-  amount_lines = cell.amount.measure(amount_width - padding).line_count
-  cell.words.fits().map(fit => Shape {
-    width: indent_of(cell, amount_width) + fit.width + 2 * padding,
-    height: max(fit.line_count, amount_lines) * line_height + 2 * leading,
-  })
 }
 
 // Adds text across the whole card, unless there's none.

@@ -30,3 +30,28 @@ test "a card grows no wider than its words need" {
   least = toast_card(1).width
   expect toast_card(least - 1).width == least and toast_card(least + 1).width == least + 1
 }
+
+fn one_row_card(amount: Str, width: Int) -> Card {
+  lay_out(
+    resolve.read_recipe("recipe: x\ningredients:\ndill: {amount}\nsteps:\nx = dill: chop"),
+    width,
+  )
+}
+
+test "a long amount doesn't wrap while there's room to spare" {
+  expect one_row_card("a good handful", 800).height == one_row_card("5 g", 800).height
+}
+
+test "a short amount wraps if that gives the other rows the room that they need" {
+  dish = resolve.read_recipe("""
+    recipe: x
+    ingredients:
+    pasta: 18 sheets
+    eggs: 2, at room heat
+    limes: 2, at room heat
+    steps:
+    x = pasta + eggs + limes: mix
+    """)
+  heights = lay_out(dish, 280).blocks[1..4].map(block => block.area.height)
+  expect heights == [48, 28, 28]
+}

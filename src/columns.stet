@@ -15,6 +15,14 @@ pub type Table {
 // gives the same card.
 const work_limit = 20_000_000
 
+pub data Budget { left: Int = work_limit }
+
+// Returns false if the search has to stop.
+pub fn Budget.spend(edit self, work: Int) -> Bool {
+  @left -= work
+  @left >= 0
+}
+
 // Less is better: the table's height, then the height of all its text, then how uneven its
 // columns are.
 type Cost = (Int, Int, Int)
@@ -35,8 +43,20 @@ pub fn Table.choose_edges(self, width: Int) -> List<Int> {
   guess = @improve(@spread_edges(width))
   (height, _, _) = @cost(guess) else panic("the guess fits")
   var search = Search { rightmost: @rightmost_edges(width), best: guess, height }
-  @explore([0], edit search)
+  var budget = Budget {}
+  @explore([0], edit search, edit budget)
   if search.height < height { @improve(search.best) } else { guess }
+}
+
+// Returns the height that `choose_edges` would give, without the work of making the columns even.
+pub fn Table.least_height(self, width: Int, edit budget: Budget) -> Int {
+  require width >= @least_width()
+
+  guess = @spread_edges(width)
+  (height, _, _) = @cost(guess) else panic("the guess fits")
+  var search = Search { rightmost: @rightmost_edges(width), best: guess, height }
+  @explore([0], edit search, edit budget)
+  search.height
 }
 
 pub fn Table.least_width(self) -> Int { @leftmost_edges([0])[@grid.column_count] }
@@ -123,17 +143,16 @@ fn Table.improve(self, start: [Int]) -> List<Int> {
   edges
 }
 
-data Search { rightmost: List<Int>, best: List<Int>, height: Int, work: Int = 0 }
+data Search { rightmost: List<Int>, best: List<Int>, height: Int }
 
 // Tries the edges that could follow the `chosen` ones, by branch and bound. This finds what
 // `improve` can't: a table that only gets shorter if several columns change together.
-fn Table.explore(self, chosen: [Int], edit search: Search) {
+fn Table.explore(self, chosen: [Int], edit search: Search, edit budget: Budget) {
   next = chosen.size
   if next == @grid.column_count { return }
   var narrower_heights: Int? = none
   for edge in @useful_edges(chosen, search.rightmost[next]) {
-    search.work += @grid.cells.size
-    if search.work > work_limit { return }
+    if not budget.spend(@grid.cells.size) { return }
     edges = chosen + [edge]
     heights = @lowest_heights(edges, search.rightmost)
 
@@ -149,7 +168,7 @@ fn Table.explore(self, chosen: [Int], edit search: Search) {
       search.height = height
     }
 
-    @explore(edges, edit search)
+    @explore(edges, edit search, edit budget)
   }
 }
 

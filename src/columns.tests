@@ -82,6 +82,8 @@ test "no other widths give a shorter table" (seed: u32, rows: Few, steps: Few, s
   small = random_table(seed, rows, steps, 1)
   large = random_table(seed, rows, steps, 100)
   width = small.least_width() + spare - 1
-  expect height_at(large, large.choose_edges(width * 100))
-    == shortest_by_trying_all(small, [0], width)
+  shortest = shortest_by_trying_all(small, [0], width)
+  expect height_at(large, large.choose_edges(width * 100)) == shortest
+  var budget = Budget {}
+  expect large.least_height(width * 100, edit budget) == shortest
 }
