@@ -4,6 +4,7 @@
 - **Is a part that's held back a second "place"?** Here it is only if a later step uses it. Then the preparation gets its own panel. If no step does, the part is set aside, and the step's cell says so.
 - **What does a cell span when a shared preparation has gone into it?** Here, one row that names the preparation and the share taken. Its own ingredients are in its own panel, so that nobody weighs them twice.
 - **How wide is the space beside the order screen?** The spec doesn't say, so `--width` sets it. A recipe that can't fit gets a wider card and a warning, since a cut word or smaller type would be harder to read.
+- **How long may the search for the shortest card take?** No quick way is known to find the best widths for every table, so rule 6 could take hours on a huge one. Here a search stops after a fixed amount of work, and a card that may break the rule comes with a warning.
 
 ## Rules that must always hold
 1. A step's cell spans exactly the ingredients that have gone into it.

@@ -21,10 +21,12 @@ pub data Block { kind: Kind, panel: Int? = none, area: Area, lines: List<Line> }
 
 pub data Area { x: Int, y: Int, width: Int, height: Int }
 
-pub data Card { title: Text, width: Int, height: Int, blocks: List<Block> }
+// `may_be_too_tall` says that a search for the best widths stopped early.
+pub data Card { title: Text, width: Int, height: Int, blocks: List<Block>, may_be_too_tall: Bool }
 
-// The card is wider than `wanted_width` only if its words can't fit otherwise.
-pub fn lay_out(dish: Recipe, wanted_width: Int) -> Card {
+// The card is wider than `wanted_width` only if its words can't fit otherwise. The strip of
+// amounts and each panel's columns get a search, and each search gets the `allowance`.
+pub fn lay_out(dish: Recipe, wanted_width: Int, allowance: Budget = Budget {}) -> Card {
   arranged = panels.arrange(dish.steps)
   wordings = wording.describe(dish, arranged)
   title = title_of(dish.heading)
@@ -38,7 +40,7 @@ pub fn lay_out(dish: Recipe, wanted_width: Int) -> Card {
   grids = arranged.map(panel => Grid(panel.rows.size, panel.spans))
   usual = Strip.usual(grids, wordings)
   width = max(width, usual.least_width())
-  var budget = Budget {}
+  var budget = allowance
   amounts = strip.choose(usual, grids, wordings, width, edit budget)
 
   var card = Card {
@@ -46,6 +48,7 @@ pub fn lay_out(dish: Recipe, wanted_width: Int) -> Card {
     width: width + 2 * margin,
     height: margin,
     blocks: [],
+    may_be_too_tall: budget.has_run_out(),
   }
 
   card.add_banner(:title, none, title)
@@ -54,7 +57,7 @@ pub fn lay_out(dish: Recipe, wanted_width: Int) -> Card {
     panel: Int? = if at < wordings.size - 1 { at } else { none }
     card.height += margin
     card.add_banner(:heading, panel, words.heading)
-    card.add_table(panel, amounts.tables[at], words.cells, amounts.width)
+    card.add_table(panel, amounts.tables[at], words.cells, amounts.width, allowance)
   }
 
   card.height += margin
@@ -90,8 +93,19 @@ fn Card.add_banner(edit self, kind: Kind, panel: Int?, text: Passage) {
   @height += area.height
 }
 
-fn Card.add_table(edit self, panel: Int?, sizes: Table, cells: [Content], amount_width: Int) {
-  xs = sizes.choose_edges(@width - 2 * margin)
+fn Card.add_table(
+  edit self,
+  panel: Int?,
+  sizes: Table,
+  cells: [Content],
+  amount_width: Int,
+  allowance: Budget,
+) {
+  var budget = allowance
+
+  // allow(slow-guard): the search goes over the same cells many times.
+  xs = sizes.choose_edges(@width - 2 * margin, edit budget)
+  if budget.has_run_out() { @may_be_too_tall = true }
   ys = sizes.grid.row_edges(sizes.needs(xs) else panic("the chosen edges fit"))
   for at, cell in sizes.grid.cells {
     area = Area {

@@ -1,3 +1,4 @@
+import ./random_recipes { random_recipe }
 import ./resolve
 
 const toast = """
@@ -54,4 +55,25 @@ test "a short amount wraps if that gives the other rows the room that they need"
     """)
   heights = lay_out(dish, 280).blocks[1..4].map(block => block.area.height)
   expect heights == [48, 28, 28]
+}
+
+test "a card that's too tall, because its search stopped early, says so" {
+  var too_tall = 0
+  for seed in 0..40 {
+    dish = resolve.read_recipe(random_recipe(u32(seed), 6).text)
+    best = lay_out(dish, 600)
+    expect not best.may_be_too_tall
+    for left in [0, 30, 300, 3_000] {
+      hurried = lay_out(dish, 600, Budget { left })
+      expect hurried.width == best.width and (hurried.may_be_too_tall or hurried == best)
+      if hurried.height > best.height { too_tall += 1 }
+    }
+  }
+
+  expect too_tall > 0
+}
+
+test "the search for the columns can stop early too, where there's no strip to choose" {
+  dish = resolve.read_recipe(toast.replace(": 20 g", "").replace(": 2 slices", ""))
+  expect lay_out(dish, 400, Budget { left: 0 }).may_be_too_tall
 }

@@ -20,8 +20,10 @@ pub data Budget { left: Int = work_limit }
 // Returns false if the search has to stop.
 pub fn Budget.spend(edit self, work: Int) -> Bool {
   @left -= work
-  @left >= 0
+  not @has_run_out()
 }
+
+pub fn Budget.has_run_out(self) -> Bool { @left < 0 }
 
 // Less is better: the table's height, then the height of all its text, then how uneven its
 // columns are.
@@ -36,14 +38,13 @@ pub fn Table.new(take grid: Grid, take shapes: List<List<Shape>>) -> Table {
 }
 
 // Returns the left edge of each column, and then the right edge of the last, which is `width`.
-// They give the least height there is, unless the search reaches its limit.
-pub fn Table.choose_edges(self, width: Int) -> List<Int> {
+// They give the least height there is, unless the budget runs out.
+pub fn Table.choose_edges(self, width: Int, edit budget: Budget) -> List<Int> {
   require width >= @least_width()
 
   guess = @improve(@spread_edges(width))
   (height, _, _) = @cost(guess) else panic("the guess fits")
   var search = Search { rightmost: @rightmost_edges(width), best: guess, height }
-  var budget = Budget {}
   @explore([0], edit search, edit budget)
   if search.height < height { @improve(search.best) } else { guess }
 }

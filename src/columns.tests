@@ -23,6 +23,11 @@ fn random_table(seed: u32, rows: Size, steps: Size, unit: Int) -> Table {
 
 fn height_at(panel: Table, edges: [Int]) -> Int? { panel.grid.height(try panel.needs(edges)) }
 
+fn edges_for(panel: Table, width: Int) -> List<Int> {
+  var budget = Budget {}
+  panel.choose_edges(width, edit budget)
+}
+
 // One row, then a step with few words, and then one with many.
 fn lopsided() -> Table {
   Table(
@@ -44,11 +49,11 @@ fn lopsided() -> Table {
 
 test "the wordy step gets the width" {
   expect lopsided().least_width() == 150
-  expect lopsided().choose_edges(300) == [0, 50, 100, 300]
+  expect edges_for(lopsided(), 300) == [0, 50, 100, 300]
 }
 
 test "width that nothing needs is shared evenly" {
-  expect lopsided().choose_edges(900) == [0, 300, 600, 900]
+  expect edges_for(lopsided(), 900) == [0, 300, 600, 900]
 }
 
 test "the columns fill the width, and every cell fits" (
@@ -59,7 +64,7 @@ test "the columns fill the width, and every cell fits" (
 ) {
   panel = random_table(seed, rows, steps, 17)
   width = panel.least_width() + spare
-  edges = panel.choose_edges(width)
+  edges = edges_for(panel, width)
   expect edges.first() == 0 and edges.last() == width and edges.is_sorted()
   expect height_at(panel, edges) is not none
 }
@@ -83,7 +88,7 @@ test "no other widths give a shorter table" (seed: u32, rows: Few, steps: Few, s
   large = random_table(seed, rows, steps, 100)
   width = small.least_width() + spare - 1
   shortest = shortest_by_trying_all(small, [0], width)
-  expect height_at(large, large.choose_edges(width * 100)) == shortest
+  expect height_at(large, edges_for(large, width * 100)) == shortest
   var budget = Budget {}
   expect large.least_height(width * 100, edit budget) == shortest
 }

@@ -54,6 +54,12 @@ fn run(options: Options) {
       "prepcard: the card is {page.width} pixels wide, as its words don't fit in {options.width}"
     )
   }
+
+  if page.may_be_too_tall {
+    io.print_error(
+      "prepcard: the card may not be the shortest, as there are too many widths to try"
+    )
+  }
 }
 
 fn main() -> u8 {

@@ -24,6 +24,15 @@ shared() {
   }'
 }
 
+# Prints a recipe of $1 wordy steps in one row, which has very many widths to try.
+wordy() {
+  awk -v n="$1" 'BEGIN {
+    words = "whisk until pale and thick, then fold in the rest very gently and leave it to stand"
+    print "recipe: Wordy\ningredients:\ns0\nsteps:"
+    for (i = 1; i <= n; i++) print "s" i " = s" (i - 1) ": " substr(words, 1 + i * 7 % 40)
+  }'
+}
+
 expect_count() {
   found=$(grep -c -- "$2" card.svg)
   [ "$found" = "$1" ] || { echo "expected $1 of '$2', but found $found"; exit 1; }
@@ -33,9 +42,14 @@ chain 4000 | "$PROGRAM" -o card.svg 2> err
 expect_count 8001 '<g>'
 grep -q "pixels wide, as its words don't fit in 800" err
 
-shared 10000 | "$PROGRAM" -o card.svg
+shared 10000 | "$PROGRAM" -o card.svg 2> err
+[ ! -s err ]
 expect_count 10000 'make once'
 expect_count 10000 '>1/10000 kg<'
+
+wordy 1000 | "$PROGRAM" -w 150000 -o card.svg 2> err
+expect_count 1002 '<g>'
+grep -q 'the card may not be the shortest' err
 
 code=0
 chain 5000 | "$PROGRAM" > out 2> err || code=$?
