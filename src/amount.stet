@@ -1,6 +1,7 @@
 // How much of an ingredient there is, and how a part of it is written.
 import unicode
 import ./fraction { Fraction }
+import ./ratio { reads_as }
 
 // `is_decimal` keeps the chef's way of writing, so that half of 0.7 l is 0.35 l and not 7/20 l.
 pub data Measure { number: Fraction, unit: Text, is_decimal: Bool }
@@ -64,6 +65,8 @@ pub fn Measure.has_unit(self, unit: Str) -> Bool {
 }
 
 pub fn Measure.text(self) -> Text {
+  claim reads_as(result, @number.value())
+
   number = if @is_decimal and @number.decimal_text() is some(decimal) {
     decimal
   } else {
@@ -76,6 +79,9 @@ pub fn Measure.text(self) -> Text {
 }
 
 pub fn Amount.text(self) -> Text {
+  // The number that's printed is the one that was worked out.
+  claim if self is :measured(measure) { reads_as(result, measure.number.value()) }
+
   match self {
     :measured(measure) => measure.text()
     :worded(words) | :open(words) => words

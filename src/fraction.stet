@@ -1,4 +1,5 @@
 // Exact positive fractions, as cooks write them.
+import ./ratio { Ratio, number_in }
 
 pub type Positive = Int where it > 0
 
@@ -27,6 +28,8 @@ pub fn Fraction.new(top: Positive, bottom: Positive) -> Fraction {
   Fraction { top: top / common, bottom: bottom / common }
 }
 
+pub spec fn Fraction.value(self) -> Ratio { Ratio { top: @top, bottom: @bottom } }
+
 pub fn Fraction.is_one(self) -> Bool { @top == @bottom }
 
 // Returns none if the answer needs more than 64 bits. It's never rounded.
@@ -47,14 +50,31 @@ pub fn Fraction.over(self, other: Fraction) -> Fraction? {
   @times(Fraction { top: other.bottom, bottom: other.top })
 }
 
+// Says that `text` is one word, which reads as exactly this number.
+pub spec fn Fraction.is_written_as(self, text: [u8]) -> Bool {
+  number_in(text) is some(found) and found.equals(@value()) and every c in text { c != ' ' }
+}
+
 // Writes a mixed number, such as 3, 1½ or 2 5/12.
 pub fn Fraction.mixed_text(self) -> Text {
+  claim @is_written_as(result)
+
   whole = @top / @bottom
   left = @top % @bottom
+  proof decimal_back(whole)
+  proof ratio.reads_whole(decimal(whole))
   if left == 0 { return "{whole}" }
   if glyph(left, @bottom) is some(sign) {
+    prove ratio.sign_value(sign) == Ratio { top: left, bottom: @bottom }
+    proof ratio.reads_sign([], sign)
+    proof ratio.reads_sign(decimal(whole), sign)
     return if whole == 0 { sign } else { "{whole}{sign}" }
   }
+
+  proof decimal_back(left)
+  proof decimal_back(@bottom)
+  proof ratio.reads_slashed(decimal(left), decimal(@bottom))
+  proof ratio.reads_mixed(decimal(whole), decimal(left) + "/" + decimal(@bottom))
 
   // The space is a no-break space, so that a line never ends inside a number.
   if whole == 0 { "{left}/{@bottom}" } else { "{whole}\u{a0}{left}/{@bottom}" }
@@ -62,9 +82,27 @@ pub fn Fraction.mixed_text(self) -> Text {
 
 // Returns none unless four decimal places give the number exactly.
 pub fn Fraction.decimal_text(self) -> Text? {
+  claim (result is not none) == (10_000 % @bottom == 0)
+  claim if result is some(text) { @is_written_as(text) }
+
   if 10_000 % @bottom != 0 { return none }
-  places = @top % @bottom * (10_000 / @bottom)
-  "{@top / @bottom}.{places.zero_pad(4)}".without_trailing_zeros()
+  whole = @top / @bottom
+  left = @top % @bottom
+  if left == 0 { return @mixed_text() }
+  var places = left * (10_000 / @bottom), count = 4
+  while count > 1 and places % 10 == 0 {
+    invariant 1 <= count <= 4 and 0 <= places < 10.power(count)
+    invariant places * @bottom == left * 10.power(count)
+
+    places /= 10
+    count -= 1
+  }
+
+  proof decimal_back(whole)
+  proof int_reads_back(places, count)
+  prove zero_padded(places, count).size == count
+  proof ratio.reads_decimal(decimal(whole), zero_padded(places, count))
+  "{whole}.{places.zero_pad(count)}"
 }
 
 // Reads 3, 0.25, 3/4, 1 1/2, 1½ or 1 ½. Returns none for anything else, and for zero.

@@ -19,6 +19,8 @@ test "writes mixed numbers and decimals" {
   expect Fraction(11, 8).mixed_text() == "1⅜"
   expect Fraction(29, 12).mixed_text() == "2\u{a0}5/12"
   expect Fraction(7, 20).decimal_text() == "0.35"
+  expect Fraction(1, 16).decimal_text() == "0.0625"
+  expect Fraction(201, 20).decimal_text() == "10.05"
   expect Fraction(100, 1).decimal_text() == "100"
   expect Fraction(1, 3).decimal_text() is none
 }
