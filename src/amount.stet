@@ -88,14 +88,21 @@ pub fn Amount.text(self) -> Text {
   }
 }
 
+// Says that this is exactly that share of `all`. A part of an amount in words names its share.
+pub spec fn Amount.is_part_of(self, all: Amount, share: Fraction) -> Bool {
+  match all {
+    :measured(whole) => self is :measured(part)
+      and part.unit == whole.unit
+      and part.number.value().equals(whole.number.value().times(share.value()))
+    :worded(words) if share.top != share.bottom =>
+      self is :worded(text) and reads_as(text, share.value()) and text.ends_with(" of " + words)
+    :worded(_) | :open(_) => self == all
+  }
+}
+
 // Returns none if the exact answer needs more than 64 bits.
 pub fn Amount.part(self, share: Fraction) -> Amount? {
-  claim if self is :measured(all) and result is some(amount) {
-    amount is :measured(part)
-      and part.unit == all.unit
-      and part.number.top * (all.number.bottom * share.bottom)
-        == (all.number.top * share.top) * part.number.bottom
-  }
+  claim if result is some(part) { part.is_part_of(self, share) }
 
   match self {
     :measured(all) => :measured(Measure { ..all, number: try all.number.times(share) })

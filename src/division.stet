@@ -1,5 +1,6 @@
 // Divides an ingredient or a preparation among the steps that use it.
 import ./fraction { Fraction, Positive }
+import ./ratio { Ratio, total }
 
 // Something that's been cut into `whole` equal pieces, with how many of them each taker gets.
 pub type Division { pub readonly whole: Positive, pub readonly parts: List<Int> }
@@ -52,6 +53,19 @@ pub fn Division.share(self, taker: Int) -> Fraction {
   claim result.top * @whole == @parts[taker] * result.bottom
 
   Fraction(@parts[taker], @whole)
+}
+
+pub fn Division.shares(self) -> List<Fraction> {
+  claim result.size == @parts.size
+  claim every at, share in result {
+    share.value().equals(Ratio { top: @parts[at], bottom: @whole })
+  }
+
+  claim total(result.map(share => share.value())).is_one()
+
+  shares = List.filled_by(@parts.size, taker => @share(taker))
+  proof ratio.total_of_pieces(shares.map(share => share.value()), @parts, @whole)
+  shares
 }
 
 fn common_denominator(asked: [Fraction?]) -> Positive {

@@ -7,6 +7,68 @@ pub spec fn Ratio.equals(self, other: Ratio) -> Bool {
   @bottom > 0 and other.bottom > 0 and @top * other.bottom == other.top * @bottom
 }
 
+pub spec fn Ratio.is_one(self) -> Bool { @bottom > 0 and @top == @bottom }
+
+pub spec fn Ratio.plus(self, other: Ratio) -> Ratio {
+  Ratio { top: @top * other.bottom + other.top * @bottom, bottom: @bottom * other.bottom }
+}
+
+pub spec fn Ratio.times(self, other: Ratio) -> Ratio {
+  Ratio { top: @top * other.top, bottom: @bottom * other.bottom }
+}
+
+pub spec fn total(terms: [Ratio]) -> Ratio {
+  last = terms.last() else return Ratio { top: 0, bottom: 1 }
+  total(terms[..terms.size - 1]).plus(last)
+}
+
+// Fractions with a common denominator add up as their numerators do.
+pub proof fn total_of_pieces(terms: [Ratio], pieces: [Int], whole: Int) {
+  require whole > 0, terms.size == pieces.size
+  require every at in 0..terms.size { terms[at].equals(Ratio { top: pieces[at], bottom: whole }) }
+  claim total(terms).equals(Ratio { top: pieces.sum(), bottom: whole })
+
+  if terms.size > 0 {
+    last = terms.size - 1
+    total_of_pieces(terms[..last], pieces[..last], whole)
+    prove pieces.sum() == pieces[..last].sum() + pieces[last]
+  }
+}
+
+// The parts of something add up to what their shares do, times all of it.
+pub proof fn total_of_parts(parts: [Ratio], shares: [Ratio], all: Ratio) {
+  require all.bottom > 0, parts.size == shares.size
+  require every at in 0..parts.size {
+    shares[at].bottom > 0 and parts[at].equals(all.times(shares[at]))
+  }
+
+  claim total(shares).bottom > 0 and total(parts).equals(all.times(total(shares)))
+  claim if total(shares).is_one() { total(parts).equals(all) }
+
+  if parts.size > 0 {
+    last = parts.size - 1
+    total_of_parts(parts[..last], shares[..last], all)
+    distributes(all, total(parts[..last]), total(shares[..last]), parts[last], shares[last])
+  }
+}
+
+// A total doesn't depend on how its last term is written.
+pub proof fn same_last(terms: [Ratio], last: Ratio, other: Ratio) {
+  require last.equals(other)
+  claim if total(terms + [last]).is_one() { total(terms + [other]).is_one() }
+
+  rest = total(terms)
+  prove total(terms + [last]) == rest.plus(last) and total(terms + [other]) == rest.plus(other)
+  prove (rest.plus(other).top - rest.plus(other).bottom) * last.bottom
+    == (rest.plus(last).top - rest.plus(last).bottom) * other.bottom
+}
+
+proof fn distributes(all: Ratio, part: Ratio, share: Ratio, other_part: Ratio, other_share: Ratio) {
+  require all.bottom > 0, share.bottom > 0, other_share.bottom > 0
+  require part.equals(all.times(share)), other_part.equals(all.times(other_share))
+  claim part.plus(other_part).equals(all.times(share.plus(other_share)))
+}
+
 // Says that `text`, up to its first ordinary space, is this number.
 pub spec fn reads_as(text: [u8], number: Ratio) -> Bool {
   number_in(text[..text.find_where(c => c == ' ') else text.size]) is some(found)

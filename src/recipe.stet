@@ -1,6 +1,7 @@
 // A recipe whose names have been looked up and whose amounts add up.
 import ./amount { Amount }
 import ./fraction { Fraction }
+import ./ratio { Ratio, total }
 
 pub data Heading { title: Text, makes: Text?, notes: List<Text> }
 
@@ -9,8 +10,8 @@ pub data Ingredient { name: Text, amount: Amount, note: Text }
 // `share` is less than one. `purpose` is empty, or words such as "for the pass".
 pub data HoldBack { share: Fraction, purpose: Text }
 
-// What one step takes of an ingredient. `is_divided` says that other steps take the rest.
-pub data Portion { ingredient: Size, amount: Amount, is_divided: Bool }
+// What one step takes of an ingredient. Each taker of an open amount has a `share` of one.
+pub data Portion { ingredient: Size, share: Fraction, amount: Amount }
 
 // What one step takes of an earlier step's result. `share` is a share of the whole batch.
 pub data Draw { step: Size, share: Fraction, is_held: Bool }
@@ -21,3 +22,47 @@ pub data Step { name: Text, inputs: List<Input>, action: Text, hold_back: HoldBa
 
 // A step only draws on earlier ones, and the last step makes the dish.
 pub data Recipe { heading: Heading, ingredients: List<Ingredient>, steps: List<Step> }
+
+pub spec fn Input.share(self) -> Ratio {
+  match self {
+    :portion(portion) => portion.share.value()
+    :draw(draw) => draw.share.value()
+  }
+}
+
+// The number in a measured portion's amount.
+pub spec fn Input.number(self) -> Ratio {
+  if self is :portion(portion) and portion.amount is :measured(measure) {
+    measure.number.value()
+  } else {
+    Ratio { top: 0, bottom: 1 }
+  }
+}
+
+// Says that these portions of an ingredient add back to its stated amount.
+pub spec fn adds_back(taken: [Input], stated: Amount) -> Bool {
+  taken.size > 0
+    and (every input in taken {
+      input is :portion(portion) and portion.amount.is_part_of(stated, portion.share)
+    })
+    and (stated is :open(_) or total(taken.map(input => input.share())).is_one())
+    and if stated is :measured(all) {
+      total(taken.map(input => input.number())).equals(all.number.value())
+    } else {
+      true
+    }
+}
+
+pub spec fn Input.is_held(self) -> Bool { self is :draw(draw) and draw.is_held }
+
+// Says that these draws on a preparation come to one batch, with its held part. Either one of them
+// is that part, or it's set aside.
+pub spec fn make_one_batch(taken: [Input], hold_back: HoldBack?) -> Bool {
+  shares = taken.map(input => input.share())
+  holders = taken.count(input => input.is_held())
+  held = hold_back else return holders == 0 and total(shares).is_one()
+  if holders == 0 { return total(shares + [held.share.value()]).is_one() }
+  holders == 1 and total(shares).is_one() and every input in taken {
+    not input.is_held() or input.share().equals(held.share.value())
+  }
+}

@@ -1,9 +1,10 @@
 // Turns a draft into a recipe: looks up its names, and checks that everything is used up exactly.
 import ./amount { Amount, Measure }
-import ./division { Division }
+import ./division
 import ./draft { Draft, ListedIngredient, ListedStep, Mistake }
 import ./fraction { Fraction }
-import ./recipe { Draw, Input, Portion, Recipe, Step }
+import ./ratio
+import ./recipe { Draw, Input, Portion, Recipe, Step, adds_back, make_one_batch }
 import ./usage { Ask, Names, Source }
 
 // One step's request for an ingredient or a preparation. `slot` is its place among the step's uses.
@@ -20,7 +21,7 @@ pub fn read_recipe(text: Str) -> Recipe {
     }
 
     for index, portion in divide_ingredient(at, ingredient, own) {
-      inputs[(own[index].step, own[index].slot)] = :portion(portion)
+      inputs[(own[index].step, own[index].slot)] = portion
     }
   }
 
@@ -28,7 +29,7 @@ pub fn read_recipe(text: Str) -> Recipe {
     own = takers.get(:step(at))
       else fail Mistake { line: step.line, message: "no later step uses '{step.name}'" }
     for index, draw in divide_preparation(at, step, own) {
-      inputs[(own[index].step, own[index].slot)] = :draw(draw)
+      inputs[(own[index].step, own[index].slot)] = draw
     }
   }
 
@@ -81,7 +82,10 @@ fn add_name(edit names: Names, line: Int, name: Str, source: Source) {
   }
 }
 
-fn divide_ingredient(at: Size, listed: ListedIngredient, takers: [Taker]) -> List<Portion> {
+fn divide_ingredient(at: Size, listed: ListedIngredient, takers: [Taker]) -> List<Input> {
+  claim if succeeds { result.size == takers.size }
+  claim if succeeds and takers.size > 0 { adds_back(result, listed.ingredient.amount) }
+
   name = listed.ingredient.name
   total = listed.ingredient.amount
   if total is :open(_) {
@@ -92,16 +96,31 @@ fn divide_ingredient(at: Size, listed: ListedIngredient, takers: [Taker]) -> Lis
       }
     }
 
-    return takers.map(_ => Portion { ingredient: at, amount: total, is_divided: false })
+    return takers.map(_ => Input.portion(Portion {
+      ingredient: at,
+      share: fraction.one,
+      amount: total,
+    }))
   }
 
   asked = takers.map(taker => share_of_ingredient(name, total, taker))
-  parts = divide(listed.line, name, total, asked)
-  List.filled_by(takers.size, taker => Portion {
+  portions = divide(listed.line, name, total, asked).map(share => Input.portion(Portion {
     ingredient: at,
-    amount: total.part(parts.share(taker)) else fail too_fine(listed.line, name),
-    is_divided: takers.size > 1,
-  })
+    share,
+    amount: total.part(share) else fail too_fine(listed.line, name),
+  }))
+
+  prove adds_back(portions, total) by {
+    if total is :measured(all) {
+      ratio.total_of_parts(
+        portions.map(input => input.number()),
+        portions.map(input => input.share()),
+        all.number.value(),
+      )
+    }
+  }
+
+  portions
 }
 
 // Returns none for the rest.
@@ -134,7 +153,10 @@ fn share_of_ingredient(name: Str, total: Amount, taker: Taker) -> Fraction? {
   }
 }
 
-fn divide_preparation(at: Size, step: ListedStep, takers: [Taker]) -> List<Draw> {
+fn divide_preparation(at: Size, step: ListedStep, takers: [Taker]) -> List<Input> {
+  claim if succeeds { result.size == takers.size }
+  claim if succeeds { make_one_batch(result, step.hold_back) }
+
   var asked = takers.map(taker => share_of_preparation(step, taker))
   holders = takers.filter(taker => taker.ask is :held)
   if holders.get(1) is some(second) {
@@ -143,12 +165,33 @@ fn divide_preparation(at: Size, step: ListedStep, takers: [Taker]) -> List<Draw>
 
   // A held part that no step takes is set aside, so the others can't have it.
   if holders.is_empty() and step.hold_back is some(held) { asked.push(held.share) }
-  parts = divide(step.line, step.name, :worded("the batch"), asked)
-  List.filled_by(takers.size, taker => Draw {
+  shares = divide(step.line, step.name, :worded("the batch"), asked)
+  draws = List.filled_by(takers.size, taker => Input.draw(Draw {
     step: at,
-    share: parts.share(taker),
+    share: shares[taker],
     is_held: takers[taker].ask is :held,
-  })
+  }))
+
+  prove every n in 0..=takers.size {
+    draws[..n].count(input => input.is_held()) == takers[..n].count(taker => taker.ask is :held)
+  }
+
+  prove draws.count(input => input.is_held()) == holders.size
+  prove every index, taker in takers {
+    if taker.ask is :held { step.hold_back is some(held) and asked[index] == held.share }
+  }
+
+  prove make_one_batch(draws, step.hold_back) by {
+    taken = draws.map(input => input.share())
+    if holders.is_empty() and step.hold_back is some(held) {
+      prove shares.map(share => share.value()) == taken + [shares[takers.size].value()]
+      ratio.same_last(taken, shares[takers.size].value(), held.share.value())
+    } else {
+      prove shares.map(share => share.value()) == taken
+    }
+  }
+
+  draws
 }
 
 // Returns none for the rest.
@@ -170,8 +213,16 @@ fn share_of_preparation(step: ListedStep, taker: Taker) -> Fraction? {
   }
 }
 
-fn divide(line: Int, name: Str, total: Amount, asked: [Fraction?]) -> Division {
-  division.divide(asked) catch mismatch {
+fn divide(line: Int, name: Str, total: Amount, asked: [Fraction?]) -> List<Fraction> {
+  claim if succeeds { result.size == asked.size }
+  claim if succeeds { ratio.total(result.map(share => share.value())).is_one() }
+  claim if succeeds {
+    every at, wanted in asked {
+      if wanted is some(share) { result[at].value().equals(share.value()) }
+    }
+  }
+
+  division.divide(asked).shares() catch mismatch {
     message = match mismatch {
       :too_much => "the steps use more than {total.text()} of '{name}'; give each a share, or one 'rest of {name}'"
       :left_over(share) => {

@@ -55,6 +55,16 @@ test "refuses an ingredient that doesn't add up" {
     == "3: the parts of 'oil' have too many digits to work out exactly"
 }
 
+test "refuses shares that are too fine to work out, wherever that turns up" {
+  (line, stated, first, second) = each(
+    (3, "1 l", "1/4000000007 of oil", "1/4000000009 of oil"),
+    (5, "4000000007 l", "1/4000000009 l oil", "rest of oil"),
+    (3, "9223372036854775807 l", "1/5 of oil", "1/5 of oil"),
+  )
+  expect outcome("oil: {stated}", ["a = {first}: x", "b = a + {second}: x"])
+    == "{line}: the parts of 'oil' have too many digits to work out exactly"
+}
+
 test "a plain name takes all that isn't held back" {
   made = "a = oil: x\nhold back 1/4"
   expect outcome("oil", [made, "b = a: x"]) == "; ¾ a"

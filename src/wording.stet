@@ -66,7 +66,7 @@ fn describe_portion(recipe: Recipe, portion: Portion) -> Content {
   words.add(:aside, ingredient.note)
 
   // A part of a worded amount already names the whole.
-  if portion.is_divided and ingredient.amount is :measured(total) {
+  if not portion.share.is_one() and ingredient.amount is :measured(total) {
     words.add(:aside, "(of {total.text()})".replace(" ", "\u{a0}"))
   }
 
