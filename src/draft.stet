@@ -22,6 +22,10 @@ pub data Draft { heading: Heading, ingredients: List<ListedIngredient>, steps: L
 type Section = heading | ingredients | steps
 
 pub fn parse(text: Str) -> Draft {
+  claim if succeeds {
+    every step in result.steps { step.uses.size > 0 }
+  }
+
   var draft = Draft {
     heading: Heading { title: "", makes: none, notes: [] },
     ingredients: [],

@@ -16,12 +16,69 @@ pub data Portion { ingredient: Size, share: Fraction, amount: Amount }
 // What one step takes of an earlier step's result. `share` is a share of the whole batch.
 pub data Draw { step: Size, share: Fraction, is_held: Bool }
 
+pub type Source = ingredient(Size) | step(Size)
+
 pub type Input = portion(Portion) | draw(Draw)
 
 pub data Step { name: Text, inputs: List<Input>, action: Text, hold_back: HoldBack? }
 
-// A step only draws on earlier ones, and the last step makes the dish.
-pub data Recipe { heading: Heading, ingredients: List<Ingredient>, steps: List<Step> }
+// The last step makes the dish.
+pub type Recipe {
+  pub readonly heading: Heading,
+  pub readonly ingredients: List<Ingredient>,
+  pub readonly steps: List<Step>,
+}
+  claim is_in_order(@steps)
+  // Each ingredient's portions add back to its stated amount.
+  claim ingredients_add_up(@ingredients, @steps)
+  // Each preparation's shares come to one batch, with the part that's held back.
+  claim preparations_add_up(@steps)
+
+pub fn Recipe.new(
+  take heading: Heading,
+  take ingredients: List<Ingredient>,
+  take steps: List<Step>,
+) -> Recipe {
+  proved require is_in_order(steps)
+  proved require ingredients_add_up(ingredients, steps)
+  proved require preparations_add_up(steps)
+
+  Recipe { heading, ingredients, steps }
+}
+
+// Says that each step takes something, and only draws on earlier ones.
+pub spec fn is_in_order(steps: [Step]) -> Bool {
+  every at, step in steps {
+    step.inputs.size > 0 and every input in step.inputs { input.source().is_before(at) }
+  }
+}
+
+pub spec fn ingredients_add_up(ingredients: [Ingredient], steps: [Step]) -> Bool {
+  every at: Size {
+    at >= ingredients.size or adds_back(taken_from(steps, :ingredient(at)), ingredients[at].amount)
+  }
+}
+
+pub spec fn preparations_add_up(steps: [Step]) -> Bool {
+  every at: Size {
+    at >= steps.size - 1 or make_one_batch(taken_from(steps, :step(at)), steps[at].hold_back)
+  }
+}
+
+pub spec fn taken_from(steps: [Step], source: Source) -> [Input] {
+  steps.flat_map(step => step.inputs).filter(input => input.source() == source)
+}
+
+pub spec fn Source.is_before(self, step: Int) -> Bool {
+  if self is :step(made) { made < step } else { true }
+}
+
+pub spec fn Input.source(self) -> Source {
+  match self {
+    :portion(portion) => :ingredient(portion.ingredient)
+    :draw(draw) => :step(draw.step)
+  }
+}
 
 pub spec fn Input.share(self) -> Ratio {
   match self {

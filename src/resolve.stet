@@ -4,76 +4,222 @@ import ./division
 import ./draft { Draft, ListedIngredient, ListedStep, Mistake }
 import ./fraction { Fraction }
 import ./ratio
-import ./recipe { Draw, Input, Portion, Recipe, Step, adds_back, make_one_batch }
-import ./usage { Ask, Names, Source }
+import ./recipe {
+  Draw, Input, Portion, Recipe, Source, Step, adds_back, make_one_batch, taken_from,
+}
+import ./usage { Ask, Names }
 
-// One step's request for an ingredient or a preparation. `slot` is its place among the step's uses.
-data Taker { step: Size, slot: Size, line: Int, ask: Ask }
+// One step's request for an ingredient or a preparation.
+data Taker { step: Size, line: Int, ask: Ask }
+
+// The same requests in two orders: what each step names, and who takes from each source.
+data Requests { sources: List<List<Source>>, takers: Map<Source, List<Taker>> }
 
 pub fn read_recipe(text: Str) -> Recipe {
   listed = draft.parse(text)
-  takers = find_takers(listed)
-  var inputs = Map<(Size, Size), Input>()
+  requests = find_requests(listed)
+  parts = divide_all(listed, requests.takers)
+  steps = hand_out(listed.steps, requests.sources, parts)
+  Recipe(listed.heading, listed.ingredients.map(each => each.ingredient), steps)
+}
+
+spec fn times_named(sources: [List<Source>], source: Source) -> Int {
+  sources.sum(named => named.count(each => each == source))
+}
+
+spec fn are_by_source(parts: Map<Source, List<Input>>) -> Bool {
+  every source, own in parts {
+    every input in own { input.source() == source }
+  }
+}
+
+// Returns each source's parts, in the order of its takers.
+fn divide_all(listed: Draft, takers: Map<Source, List<Taker>>) -> Map<Source, List<Input>> {
+  proved require every _, own in takers { own.size > 0 }
+  claim if succeeds { are_by_source(result) }
+  claim if succeeds {
+    every source, own in result { takers.get(source)?.size == own.size }
+  }
+
+  claim if succeeds {
+    every at, each in listed.ingredients {
+      result.get(:ingredient(at)) is some(own) and adds_back(own, each.ingredient.amount)
+    }
+  }
+
+  claim if succeeds {
+    every at in 0..listed.steps.size - 1 {
+      result.get(:step(at)) is some(own) and make_one_batch(own, listed.steps[at].hold_back)
+    }
+  }
+
+  var parts = Map<Source, List<Input>>()
   for at, ingredient in listed.ingredients {
     own = takers.get(:ingredient(at)) else fail Mistake {
       line: ingredient.line,
       message: "no step uses '{ingredient.ingredient.name}'",
     }
 
-    for index, portion in divide_ingredient(at, ingredient, own) {
-      inputs[(own[index].step, own[index].slot)] = portion
-    }
+    parts[:ingredient(at)] = divide_ingredient(at, ingredient, own)
   }
 
   for at, step in listed.steps[..listed.steps.size - 1] {
     own = takers.get(:step(at))
       else fail Mistake { line: step.line, message: "no later step uses '{step.name}'" }
-    for index, draw in divide_preparation(at, step, own) {
-      inputs[(own[index].step, own[index].slot)] = draw
+    parts[:step(at)] = divide_preparation(at, step, own)
+  }
+
+  parts
+}
+
+// Gives each step the next part of every source that it names.
+fn hand_out(
+  listed: [ListedStep],
+  sources: [List<Source>],
+  parts: Map<Source, List<Input>>,
+) -> List<Step> {
+  proved require sources.size == listed.size and are_by_source(parts)
+  claim result.size == listed.size
+  claim every at, step in result {
+    step.hold_back == listed[at].hold_back
+      and step.inputs.map(input => input.source()) == sources[at]
+  }
+
+  claim every source, own in parts {
+    own.size != times_named(sources, source) or taken_from(result, source) == own
+  }
+
+  var steps = List<Step>(), given = Map<Source, Int>()
+  for at, step in listed {
+    invariant steps.size == at
+    invariant every source: Source {
+      (given.get(source) else 0) == times_named(sources[..at], source)
     }
+
+    invariant is_handed_out(steps.flat_map(each => each.inputs), parts, given)
+
+    inputs =
+      take_next(sources[at], parts, edit given, proof_only(steps.flat_map(each => each.inputs)))
+    steps.push(Step { name: step.name, inputs, action: step.action, hold_back: step.hold_back })
   }
 
-  var steps = List<Step>()
-  for at, step in listed.steps {
-    steps.push(Step {
-      name: step.name,
-      inputs: List.filled_by(step.uses.size, slot => inputs[(at, slot)]),
-      action: step.action,
-      hold_back: step.hold_back,
-    })
-  }
+  steps
+}
 
-  Recipe {
-    heading: listed.heading,
-    ingredients: listed.ingredients.map(each => each.ingredient),
-    steps,
+// Says that `inputs` has the first parts of each source, as many as `given` counts.
+spec fn is_handed_out(
+  inputs: [Input],
+  parts: Map<Source, List<Input>>,
+  given: Map<Source, Int>,
+) -> Bool {
+  every source, own in parts {
+    0 <= (given.get(source) else 0) <= own.size
+      and inputs.filter(input => input.source() == source) == own[..(given.get(source) else 0)]
   }
 }
 
+fn take_next(
+  named: [Source],
+  parts: Map<Source, List<Input>>,
+  edit given: Map<Source, Int>,
+  earlier: ProofOnly<List<Input>>,
+) -> List<Input> {
+  proved require are_by_source(parts) and is_handed_out(earlier, parts, given)
+  claim result.map(input => input.source()) == named
+  claim is_handed_out(earlier + result, parts, given)
+  claim every source: Source {
+    (given.get(source) else 0)
+      == ((old given).get(source) else 0) + named.count(each => each == source)
+  }
+
+  var inputs = List<Input>()
+  for slot, wanted in named {
+    invariant inputs.map(input => input.source()) == named[..slot]
+    invariant is_handed_out(earlier + inputs, parts, given)
+    invariant every source: Source {
+      (given.get(source) else 0)
+        == ((old given).get(source) else 0) + named[..slot].count(each => each == source)
+    }
+
+    inputs.push(parts[wanted][given.get(wanted) else 0])
+    given.increment(wanted)
+  }
+
+  inputs
+}
+
 // A step's name is only added once its uses have been read, so no recipe can go round in a circle.
-fn find_takers(listed: Draft) -> Map<Source, List<Taker>> {
-  var names = Names(), takers = Map<Source, List<Taker>>()
+fn find_requests(listed: Draft) -> Requests {
+  claim if succeeds { result.sources.size == listed.steps.size }
+  claim if succeeds {
+    every at, named in result.sources {
+      named.size == listed.steps[at].uses.size and every source in named { source.is_before(at) }
+    }
+  }
+
+  claim if succeeds {
+    every source, own in result.takers {
+      0 < own.size and own.size == times_named(result.sources, source)
+    }
+  }
+
+  var names = Names(), sources = List<List<Source>>(), takers = Map<Source, List<Taker>>()
   for at, each in listed.ingredients {
     add_name(edit names, each.line, each.ingredient.name, :ingredient(at))
   }
 
   for at, step in listed.steps {
-    line = step.line
-    for slot, text in step.uses {
-      used = names.read(text)
-        else fail Mistake { line, message: "'{text}' isn't an ingredient or an earlier step" }
-      edit others = takers.get_or_insert(used.source, [])
-      if others.last()?.step == at {
-        fail Mistake { line, message: "'{text}' repeats something that this step already uses" }
-      }
-
-      others.push(Taker { step: at, slot, line, ask: used.ask })
+    invariant sources.size == at and names.are_before(at)
+    invariant every _, own in takers { own.size > 0 }
+    invariant every source: Source {
+      (takers.get(source)?.size else 0) == times_named(sources, source)
     }
 
-    add_name(edit names, line, step.name, :step(at))
+    sources.push(add_takers(names, at, step, edit takers))
+    add_name(edit names, step.line, step.name, :step(at))
   }
 
-  takers
+  Requests { sources, takers }
+}
+
+// Returns the sources that a step names, and makes it a taker of each.
+fn add_takers(
+  names: Names,
+  at: Size,
+  step: ListedStep,
+  edit takers: Map<Source, List<Taker>>,
+) -> List<Source> {
+  proved require names.are_before(at) and every _, own in takers { own.size > 0 }
+  claim if succeeds {
+    result.size == step.uses.size and every source in result { source.is_before(at) }
+  }
+
+  claim if succeeds {
+    every _, own in takers { own.size > 0 }
+  }
+
+  claim if succeeds {
+    every source: Source {
+      (takers.get(source)?.size else 0)
+        == ((old takers).get(source)?.size else 0) + result.count(each => each == source)
+    }
+  }
+
+  line = step.line
+  var named = List<Source>()
+  for text in step.uses {
+    used = names.read(text)
+      else fail Mistake { line, message: "'{text}' isn't an ingredient or an earlier step" }
+    edit others = takers.get_or_insert(used.source, [])
+    if others.last()?.step == at {
+      fail Mistake { line, message: "'{text}' repeats something that this step already uses" }
+    }
+
+    others.push(Taker { step: at, line, ask: used.ask })
+    named.push(used.source)
+  }
+
+  named
 }
 
 fn add_name(edit names: Names, line: Int, name: Str, source: Source) {
@@ -84,6 +230,10 @@ fn add_name(edit names: Names, line: Int, name: Str, source: Source) {
 
 fn divide_ingredient(at: Size, listed: ListedIngredient, takers: [Taker]) -> List<Input> {
   claim if succeeds { result.size == takers.size }
+  claim if succeeds {
+    every input in result { input.source() == :ingredient(at) }
+  }
+
   claim if succeeds and takers.size > 0 { adds_back(result, listed.ingredient.amount) }
 
   name = listed.ingredient.name
@@ -155,6 +305,10 @@ fn share_of_ingredient(name: Str, total: Amount, taker: Taker) -> Fraction? {
 
 fn divide_preparation(at: Size, step: ListedStep, takers: [Taker]) -> List<Input> {
   claim if succeeds { result.size == takers.size }
+  claim if succeeds {
+    every input in result { input.source() == :step(at) }
+  }
+
   claim if succeeds { make_one_batch(result, step.hold_back) }
 
   var asked = takers.map(taker => share_of_preparation(step, taker))

@@ -2,8 +2,7 @@
 import unicode
 import ./amount { Measure }
 import ./fraction { Fraction }
-
-pub type Source = ingredient(Size) | step(Size)
+import ./recipe { Source }
 
 pub type Ask =
   | all                // sauce: all that isn't held back
@@ -19,6 +18,10 @@ pub type Names { sources: Map<Text, Source> }
 
 pub fn Names.new() -> Names { Names { sources: Map() } }
 
+pub spec fn Names.are_before(self, step: Int) -> Bool {
+  every _, source in @sources { source.is_before(step) }
+}
+
 // Returns false if the name is taken.
 pub fn Names.add(edit self, name: Str, source: Source) -> Bool {
   key = unicode.name_key(name)
@@ -30,6 +33,10 @@ pub fn Names.add(edit self, name: Str, source: Source) -> Bool {
 // The longest name wins, so that "50 g brown sugar" is never 50 "g brown" of plain sugar while
 // there's brown sugar on the list.
 pub fn Names.read(self, text: Str) -> Usage? {
+  claim every step: Int {
+    if @are_before(step) and result is some(used) { used.source.is_before(step) }
+  }
+
   words = text.words().list()
   for start in 0..min(words.size, longest_ask + 1) {
     source = @sources.get(unicode.name_key(words[start..].join(" "))) else continue
