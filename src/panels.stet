@@ -1,5 +1,7 @@
 // Splits a recipe into panels, and orders each panel's rows so that what's combined is adjacent.
-import ./recipe { Input, Step }
+part proofs/panels
+
+import ./recipe { Input, Step, is_in_order }
 
 // A step's cell, which lies beside the rows `first_row..end_row`.
 pub data Span { step: Size, first_row: Size, end_row: Size }
@@ -8,8 +10,11 @@ pub data Span { step: Size, first_row: Size, end_row: Size }
 // Each span comes after those of the steps that go into it.
 pub data Panel { step: Size, rows: List<Input>, spans: List<Span> }
 
+// What a cell is about.
+pub type Subject = row(Input) | step(Size)
+
 // The number of places where a step's result is used.
-spec fn places(steps: [Step], made: Int) -> Int {
+pub spec fn places(steps: [Step], made: Int) -> Int {
   steps.sum(step => step.inputs.count(input => input is :draw(draw) and draw.step == made))
 }
 
@@ -26,6 +31,25 @@ spec fn gone_in(steps: [Step], step: Int, count: Int) -> [Input] {
   } else {
     before + [input]
   }
+}
+
+// An input has a row, unless it's a preparation that's used only there.
+pub spec fn has_row(steps: [Step], input: Input) -> Bool {
+  not (input is :draw(draw) and places(steps, draw.step) == 1)
+}
+
+// The number of cells that there should be for `subject`. Two steps may take equal portions.
+pub spec fn cells_due(steps: [Step], subject: Subject) -> Int {
+  match subject {
+    :step(step) if step < steps.size => 1
+    :row(row) if has_row(steps, row) =>
+      steps.flat_map(step => step.inputs).count(input => input == row)
+    else => 0
+  }
+}
+
+pub spec fn cells_for(rows: [Input], spans: [Span], subject: Subject) -> Int {
+  rows.count(row => subject == :row(row)) + spans.count(span => subject == :step(span.step))
 }
 
 spec fn is_exact(steps: [Step], rows: [Input], span: Span) -> Bool {
@@ -48,6 +72,8 @@ spec fn is_counted(steps: [Step], counts: [Int]) -> Bool {
 
 // Returns the panels in the order in which they're finished, so the dish itself is last.
 pub fn arrange(steps: [Step]) -> List<Panel> {
+  proved require is_in_order(steps)
+
   // A step's cell spans exactly what has gone into it.
   claim if succeeds {
     every panel in result {
@@ -66,19 +92,33 @@ pub fn arrange(steps: [Step]) -> List<Panel> {
     }
   }
 
-  // Nobody is told to make something twice, and no step is left off the card.
-  claim if succeeds { has_each_step_once(steps.size, result) }
+  // Nobody is told to make or weigh something twice, and nothing is left off the card.
+  claim if succeeds {
+    every subject: Subject {
+      result.sum(panel => cells_for(panel.rows, panel.spans, subject)) == cells_due(steps, subject)
+    }
+  }
 
   counts = count_places(steps)
   var panels = List<Panel>()
   for step in 0..steps.size {
+    invariant every subject: Subject {
+      panels.sum(panel => cells_for(panel.rows, panel.spans, subject))
+        == times_in_panels(steps, step, subject)
+    }
+
     if counts[step] == 1 { continue }
     var rows = List<Input>(), spans = List<Span>()
     place(steps, counts, step, edit rows, edit spans)
     panels.push(Panel { step, rows, spans })
   }
 
-  if not has_each_step_once(steps.size, panels) { panic("a step is missing or repeated") }
+  prove every subject: Subject {
+    times_in_panels(steps, steps.size, subject) == cells_due(steps, subject)
+  } by {
+    panels_have_everything(steps, subject)
+  }
+
   panels
 }
 
@@ -110,11 +150,21 @@ fn place(steps: [Step], counts: [Int], step: Size, edit rows: List<Input>, edit 
   }
 
   claim if succeeds { ends_in(spans, step, (old rows).size, rows.size) }
+  claim if succeeds {
+    every subject: Subject {
+      cells_for(rows, spans, subject)
+        == cells_for(old rows, old spans, subject) + times_under(steps, step, subject)
+    }
+  }
 
   first_row = rows.size
   for at, input in steps[step].inputs {
     // Rows are only added at the end, so a step's own are adjacent, and earlier spans still hold.
     invariant rows == old rows + gone_in(steps, step, at)
+    invariant every subject: Subject {
+      cells_for(rows, spans, subject)
+        == cells_for(old rows, old spans, subject) + times_before(steps, step, at, subject)
+    }
 
     if input is :draw(draw) and draw.step < step and counts[draw.step] == 1 {
       place(steps, counts, draw.step, edit rows, edit spans)
@@ -124,9 +174,4 @@ fn place(steps: [Step], counts: [Int], step: Size, edit rows: List<Input>, edit 
   }
 
   spans.push(Span { step, first_row, end_row: rows.size })
-}
-
-fn has_each_step_once(step_count: Size, panels: [Panel]) -> Bool {
-  drawn = panels.flat_map(panel => panel.spans.map(span => span.step)).sorted()
-  drawn == List.filled_by(step_count, step => Size(step))
 }

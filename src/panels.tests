@@ -44,10 +44,3 @@ test "a held part only needs a panel if a step uses it" {
   expect outline("a b", ["x = a: mix", "hold back 1/4", "y = x + b: mix", "z = y + held x: top"])
     == ["a | x 0..1", "¾x b ¼x | y 0..2, z 0..3"]
 }
-
-test "the check notices a step that's missing or repeated" {
-  panel = Panel { step: 0, rows: [], spans: [Span { step: 0, first_row: 0, end_row: 0 }] }
-  expect has_each_step_once(1, [panel])
-  expect not has_each_step_once(2, [panel])
-  expect not has_each_step_once(each(1, 2), [panel, panel])
-}
