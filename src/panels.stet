@@ -66,6 +66,21 @@ spec fn ends_in(spans: [Span], step: Int, first_row: Int, end_row: Int) -> Bool 
     and last.end_row == end_row
 }
 
+// Says that each span has some rows, and that an earlier one is either inside it or clear of it.
+pub spec fn are_nested(spans: [Span], row_count: Int) -> Bool {
+  every at, span in spans {
+    span.first_row < span.end_row <= row_count and every earlier in 0..at {
+      spans[earlier].end_row <= span.first_row
+        or span.end_row <= spans[earlier].first_row
+        or (span.first_row <= spans[earlier].first_row and spans[earlier].end_row <= span.end_row)
+    }
+  }
+}
+
+spec fn are_added_below(spans: [Span], before: [Span], row: Int) -> Bool {
+  before.is_prefix_of(spans) and every at in before.size..spans.size { spans[at].first_row >= row }
+}
+
 spec fn is_counted(steps: [Step], counts: [Int]) -> Bool {
   counts.size == steps.size and every made in 0..steps.size { counts[made] == places(steps, made) }
 }
@@ -79,6 +94,10 @@ pub fn arrange(steps: [Step]) -> List<Panel> {
     every panel in result {
       every span in panel.spans { is_exact(steps, panel.rows, span) }
     }
+  }
+
+  claim if succeeds {
+    every panel in result { are_nested(panel.spans, panel.rows.size) }
   }
 
   // A preparation that's used in two places has its own panel, whose last cell makes it.
@@ -139,7 +158,7 @@ fn count_places(steps: [Step]) -> List<Int> {
 fn place(steps: [Step], counts: [Int], step: Size, edit rows: List<Input>, edit spans: List<Span>) {
   max_depth 4_096  // This only keeps the stack from overflowing.
   require step < steps.size
-  proved require is_counted(steps, counts)
+  proved require is_in_order(steps) and is_counted(steps, counts) and are_nested(spans, rows.size)
   proved require every span in spans { is_exact(steps, rows, span) }
   claim if succeeds {
     rows == old rows + gone_in(steps, step, steps[step].inputs.size)
@@ -157,10 +176,15 @@ fn place(steps: [Step], counts: [Int], step: Size, edit rows: List<Input>, edit 
     }
   }
 
+  claim if succeeds { are_nested(spans, rows.size) }
+  claim if succeeds { are_added_below(spans, old spans, (old rows).size) }
+
   first_row = rows.size
   for at, input in steps[step].inputs {
     // Rows are only added at the end, so a step's own are adjacent, and earlier spans still hold.
     invariant rows == old rows + gone_in(steps, step, at)
+    invariant rows.size >= first_row + at
+    invariant are_nested(spans, rows.size) and are_added_below(spans, old spans, first_row)
     invariant every subject: Subject {
       cells_for(rows, spans, subject)
         == cells_for(old rows, old spans, subject) + times_before(steps, step, at, subject)
