@@ -1,5 +1,6 @@
 import ./random_recipes { random_recipe }
 import ./resolve
+import ./svg
 
 const toast = """
   recipe: Toast
@@ -65,7 +66,8 @@ test "a card that's too tall, because its search stopped early, says so" {
     expect not best.may_be_too_tall
     for left in [0, 30, 300, 3_000] {
       hurried = lay_out(dish, 600, Budget { left })
-      expect hurried.width == best.width and (hurried.may_be_too_tall or hurried == best)
+      expect hurried.width == best.width
+        and (hurried.may_be_too_tall or svg.draw(hurried) == svg.draw(best))
       if hurried.height > best.height { too_tall += 1 }
     }
   }

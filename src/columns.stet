@@ -2,7 +2,7 @@
 import ./grid { Grid }
 
 // A size in which a cell's text fits.
-pub data Shape { width: Int, height: Int }
+pub data Shape { width: Int, height: Int } where width > 0 and height > 0
 
 // `shapes` lists each cell's shapes, narrowest first. A wider one is never taller.
 pub type Table {
@@ -64,6 +64,12 @@ pub fn Table.least_width(self) -> Int { @leftmost_edges([0])[@grid.column_count]
 
 // Returns the height that each cell needs between these edges, or none if a word doesn't fit.
 pub fn Table.needs(self, edges: [Int]) -> List<Int>? {
+  claim if result is some(heights) {
+    @grid.has_widths(edges)
+      and heights.size == @grid.cells.size
+      and every height in heights { height > 0 }
+  }
+
   var needs = List<Int>()
   for at, cell in @grid.cells {
     needs.push(try @need(at, edges[cell.end_column] - edges[cell.first_column]))

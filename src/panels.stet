@@ -13,6 +13,15 @@ pub data Panel { step: Size, rows: List<Input>, spans: List<Span> }
 // What a cell is about.
 pub type Subject = row(Input) | step(Size)
 
+// A panel has a cell for each row, and then one for each span.
+pub spec fn Panel.subject(self, cell: Int) -> Subject? {
+  if cell < @rows.size {
+    :row(try @rows.get(cell))
+  } else {
+    :step((try @spans.get(cell - @rows.size)).step)
+  }
+}
+
 // The number of places where a step's result is used.
 pub spec fn places(steps: [Step], made: Int) -> Int {
   steps.sum(step => step.inputs.count(input => input is :draw(draw) and draw.step == made))
@@ -20,7 +29,7 @@ pub spec fn places(steps: [Step], made: Int) -> Int {
 
 // All that has gone into a step by way of its first `count` inputs. A preparation that's used only
 // here counts as its ingredients, and a shared one counts as itself.
-spec fn gone_in(steps: [Step], step: Int, count: Int) -> [Input] {
+pub spec fn gone_in(steps: [Step], step: Int, count: Int) -> [Input] {
   decreases (step, count)
 
   if not (0 <= step < steps.size and 0 < count <= steps[step].inputs.size) { return [] }
@@ -52,7 +61,7 @@ pub spec fn cells_for(rows: [Input], spans: [Span], subject: Subject) -> Int {
   rows.count(row => subject == :row(row)) + spans.count(span => subject == :step(span.step))
 }
 
-spec fn is_exact(steps: [Step], rows: [Input], span: Span) -> Bool {
+pub spec fn is_exact(steps: [Step], rows: [Input], span: Span) -> Bool {
   span.step < steps.size
     and span.first_row <= span.end_row <= rows.size
     and rows[span.first_row..span.end_row]

@@ -75,6 +75,8 @@ fn Passage.fill_line(self, start: Int, width: Int) -> (Int, Int) {
 
 // Returns the size of what `wrap` would make.
 pub fn Passage.measure(self, width: Int) -> Fit {
+  claim result.width >= 0
+
   var fit = Fit { width: 0, line_count: 0 }, start = 0
   while start < @words.size {
     (end, used) = @fill_line(start, width)

@@ -16,7 +16,13 @@ const usual_amount_width = 84
 // leaves for each panel's cells.
 pub data Strip { width: Int, tables: List<Table> }
 
+pub spec fn Strip.is_for(self, grids: [Grid]) -> Bool {
+  @tables.size == grids.size and every at, each in @tables { each.grid == grids[at] }
+}
+
 pub fn Strip.usual(grids: [Grid], wordings: [Wording]) -> Strip {
+  claim result.is_for(grids)
+
   Strip(grids, wordings, width_for(wordings, usual_amount_width))
 }
 
@@ -28,6 +34,8 @@ pub fn choose(
   room: Int,
   edit budget: Budget,
 ) -> Strip {
+  claim if first.is_for(grids) { result.is_for(grids) }
+
   amounts = count_amounts(wordings)
   usual = first.width
   narrowest = width_for(wordings, 0)
@@ -52,6 +60,8 @@ pub fn choose(
 const work_per_cell = 30
 
 fn Strip.new(grids: [Grid], wordings: [Wording], width: Int) -> Strip {
+  claim result.is_for(grids)
+
   tables = List.filled_by(
     grids.size,
     at => Table(grids[at], wordings[at].cells.map(cell => shapes_of(cell, width))),

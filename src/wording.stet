@@ -1,17 +1,30 @@
 // Decides what each panel's heading and cells say.
-import ./panels { Panel }
+import ./panels { Panel, Subject }
 import ./passage { Passage }
 import ./recipe { Draw, Portion, Recipe }
 
 // A shared panel is known by its place on the card, which gives it a letter and a color.
 pub type Role = ingredient | drawn_from(panel: Int) | step
 
-pub data Content { role: Role, amount: Passage = Passage {}, words: Passage }
+pub data Content {
+  subject: ProofOnly<Subject>,
+  role: Role,
+  amount: Passage = Passage {},
+  words: Passage,
+}
 
 // `cells` has the rows and then the steps, as a Grid does. A card's only panel has no heading.
 pub data Wording { heading: Passage, cells: List<Content> }
 
+pub spec fn describes(cells: [Content], panel: Panel) -> Bool {
+  cells.size == panel.rows.size + panel.spans.size
+    and every at, cell in cells { panel.subject(at) == cell.subject }
+}
+
 pub fn describe(recipe: Recipe, panels: [Panel]) -> List<Wording> {
+  claim result.size == panels.size
+    and every at, panel in panels { describes(result[at].cells, panel) }
+
   panel_of = Map.of(List.filled_by(panels.size, at => at), at => (panels[at].step, at))
   uses = describe_uses(recipe)
   List.filled_by(panels.size, at => {
@@ -30,8 +43,7 @@ pub fn describe(recipe: Recipe, panels: [Panel]) -> List<Wording> {
       :draw(draw) => describe_draw(recipe, draw, panel_of[draw.step])
     })
 
-    steps =
-      panel.spans.map(span => Content { role: :step, words: describe_step(recipe, span.step) })
+    steps = panel.spans.map(span => describe_step(recipe, span.step))
 
     Wording { heading, cells: rows + steps }
   })
@@ -70,7 +82,12 @@ fn describe_portion(recipe: Recipe, portion: Portion) -> Content {
     words.add(:aside, "(of {total.text()})".replace(" ", "\u{a0}"))
   }
 
-  Content { role: :ingredient, amount: Passage.of(:strong, portion.amount.text()), words }
+  Content {
+    subject: proof_only(:row(:portion(portion))),
+    role: :ingredient,
+    amount: Passage.of(:strong, portion.amount.text()),
+    words,
+  }
 }
 
 fn describe_draw(recipe: Recipe, draw: Draw, panel: Int) -> Content {
@@ -78,10 +95,10 @@ fn describe_draw(recipe: Recipe, draw: Draw, panel: Int) -> Content {
   words.add(:plain, recipe.steps[draw.step].name)
   if draw.is_held { words.add(:alert, "held\u{a0}back") }
   amount = Passage.of(:strong, "{draw.share.mixed_text()} batch")
-  Content { role: :drawn_from(panel), amount, words }
+  Content { subject: proof_only(:row(:draw(draw))), role: :drawn_from(panel), amount, words }
 }
 
-fn describe_step(recipe: Recipe, at: Size) -> Passage {
+fn describe_step(recipe: Recipe, at: Size) -> Content {
   step = recipe.steps[at]
   var words = Passage.of(:marker, "{at + 1}.")
   words.add(:plain, with_units_attached(step.action))
@@ -89,7 +106,7 @@ fn describe_step(recipe: Recipe, at: Size) -> Passage {
     words.add(:alert, "hold back\u{a0}{held.share.mixed_text()} {held.purpose}", :new_line)
   }
 
-  words
+  Content { subject: proof_only(:step(at)), role: :step, words }
 }
 
 const short_units: List<Text> = ["s", "sec", "min", "h", "hr", "°c", "°f", "mm", "cm", "g", "ml"]
