@@ -51,8 +51,13 @@ fn pieces(word: Str) -> List<Str> {
 
 // Fills each line in turn. A word that's wider than `width` gets a line of its own.
 pub fn Passage.wrap(self, width: Int) -> List<List<Word>> {
+  // No word is lost, repeated or moved.
+  claim result.flat_map(line => line) == @words
+
   var lines = List<List<Word>>(), start = 0
   while start < @words.size {
+    invariant start <= @words.size and lines.flat_map(line => line) == @words[..start]
+
     (end, _) = @fill_line(start, width)
     lines.push(copy @words[start..end])
     start = end

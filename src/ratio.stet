@@ -63,6 +63,29 @@ pub proof fn same_last(terms: [Ratio], last: Ratio, other: Ratio) {
     == (rest.plus(last).top - rest.plus(last).bottom) * other.bottom
 }
 
+// Equal shares of something are equal parts of it.
+pub proof fn same_share_of(
+  all: Ratio,
+  share: Ratio,
+  part: Ratio,
+  other_share: Ratio,
+  other_part: Ratio,
+) {
+  require all.bottom > 0, other_share.equals(share)
+  require part.equals(all.times(share)), other_part.equals(all.times(other_share))
+  claim other_part.equals(part)
+
+  prove all.times(other_share).equals(all.times(share))
+
+  equals_is_transitive(other_part, all.times(other_share), all.times(share))
+  equals_is_transitive(other_part, all.times(share), part)
+}
+
+proof fn equals_is_transitive(a: Ratio, b: Ratio, c: Ratio) {
+  require a.equals(b), b.equals(c)
+  claim a.equals(c)
+}
+
 proof fn distributes(all: Ratio, part: Ratio, share: Ratio, other_part: Ratio, other_share: Ratio) {
   require all.bottom > 0, share.bottom > 0, other_share.bottom > 0
   require part.equals(all.times(share)), other_part.equals(all.times(other_share))

@@ -228,8 +228,21 @@ fn add_name(edit names: Names, line: Int, name: Str, source: Source) {
   }
 }
 
+// Parts could add up and still go to the wrong steps.
+spec fn is_as_asked(input: Input, ask: Ask) -> Bool {
+  input.is_held() == (ask is :held) and match ask {
+    :share(share) => input.share().equals(share.value())
+    :measured(wanted) => input.number().equals(wanted.number.value())
+    :all | :held | :rest => true
+  }
+}
+
 fn divide_ingredient(at: Size, listed: ListedIngredient, takers: [Taker]) -> List<Input> {
   claim if succeeds { result.size == takers.size }
+  claim if succeeds {
+    every index, taker in takers { is_as_asked(result[index], taker.ask) }
+  }
+
   claim if succeeds {
     every input in result { input.source() == :ingredient(at) }
   }
@@ -270,11 +283,29 @@ fn divide_ingredient(at: Size, listed: ListedIngredient, takers: [Taker]) -> Lis
     }
   }
 
+  prove every index, taker in takers { is_as_asked(portions[index], taker.ask) } by {
+    if taker.ask is :measured(wanted) and total is :measured(all) and asked[index] is some(share) {
+      ratio.same_share_of(
+        all.number.value(),
+        share.value(),
+        wanted.number.value(),
+        portions[index].share(),
+        portions[index].number(),
+      )
+    }
+  }
+
   portions
 }
 
 // Returns none for the rest.
 fn share_of_ingredient(name: Str, total: Amount, taker: Taker) -> Fraction? {
+  claim if succeeds and taker.ask is :measured(wanted) {
+    total is :measured(all)
+      and result is some(share)
+      and wanted.number.value().equals(all.number.value().times(share.value()))
+  }
+
   line = taker.line
   match taker.ask {
     :all => fraction.one
@@ -306,6 +337,10 @@ fn share_of_ingredient(name: Str, total: Amount, taker: Taker) -> Fraction? {
 fn divide_preparation(at: Size, step: ListedStep, takers: [Taker]) -> List<Input> {
   claim if succeeds { result.size == takers.size }
   claim if succeeds {
+    every index, taker in takers { is_as_asked(result[index], taker.ask) }
+  }
+
+  claim if succeeds {
     every input in result { input.source() == :step(at) }
   }
 
@@ -332,7 +367,12 @@ fn divide_preparation(at: Size, step: ListedStep, takers: [Taker]) -> List<Input
 
   prove draws.count(input => input.is_held()) == holders.size
   prove every index, taker in takers {
-    if taker.ask is :held { step.hold_back is some(held) and asked[index] == held.share }
+    match taker.ask {
+      :held => step.hold_back is some(held) and asked[index] == held.share
+      :share(share) => asked[index] == share
+      :measured(_) => false
+      :all | :rest => true
+    }
   }
 
   prove make_one_batch(draws, step.hold_back) by {
