@@ -5,7 +5,11 @@ import ./resolve
 
 type StepCount = Int where 1 <= it <= 6
 
-test "no other strip gives a shorter card" (seed: u32, steps: StepCount, extra: u8) {
+test "no other strip gives a shorter card, and the usual one wins a tie" (
+  seed: u32,
+  steps: StepCount,
+  extra: u8,
+) {
   dish = resolve.read_recipe(random_recipe(seed, steps).text)
   page = card.lay_out(dish, 200 + 3 * Int(extra))
   room = page.blocks[0].area.width
@@ -24,4 +28,8 @@ test "no other strip gives a shorter card" (seed: u32, steps: StepCount, extra: 
   }
 
   expect heights.min() == rows.sum(row => row.area.height)
+  usual = Strip.usual(grids, wordings)
+  if usual.least_height(room, edit budget) == heights.min() {
+    expect choose(usual, grids, wordings, room, edit budget).width == usual.width
+  }
 }

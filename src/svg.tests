@@ -217,8 +217,7 @@ fn are_apart(areas: [Area]) -> Bool {
   true
 }
 
-test "text stays in its box, and nothing overlaps" (seed: u32, steps: StepCount, width: u8) {
-  image = image_of(random_recipe(seed, steps), 1 + 5 * Int(width))
+fn expect_text_in_its_boxes(image: Str) {
   whole = Area { x: 0, y: 0, width: number(image, "width"), height: number(image, "height") }
   boxes = boxes_in(image)
   expect are_apart(boxes.map(box => box.area))
@@ -226,4 +225,47 @@ test "text stays in its box, and nothing overlaps" (seed: u32, steps: StepCount,
     expect is_inside(box.area, whole) and are_apart(box.inks)
     expect box.inks.all(line => is_inside(line, box.area))
   }
+}
+
+test "text stays in its box, and nothing overlaps" (seed: u32, steps: StepCount, width: u8) {
+  expect_text_in_its_boxes(image_of(random_recipe(seed, steps), 1 + 5 * Int(width)))
+}
+
+// Each word in capitals is a place where the chef writes something that has to be on the card.
+const blanks = """
+  recipe: TITLE
+  makes: YIELD
+  note: FIRST
+  note: SECOND
+  ingredients:
+  STUFF: AMOUNT, REMARK
+  steps:
+  SHARED = STUFF: ACTION
+  hold back 1/4 for PURPOSE
+  base = SHARED: roll
+  DISH = base + held SHARED: bake
+  hold back 1/8 for LAST
+  """
+
+test "all that the chef wrote is on the card and in its box, however long it is" {
+  blank = each(
+    "TITLE",
+    "YIELD",
+    "FIRST",
+    "SECOND",
+    "STUFF",
+    "AMOUNT",
+    "REMARK",
+    "SHARED",
+    "ACTION",
+    "PURPOSE",
+    "DISH",
+    "LAST",
+  )
+  written = each("W".repeat(70), "very ".repeat(80) + "long", "醤油".repeat(40))
+  image = draw(lay_out(resolve.read_recipe(blanks.replace(blank, written)), each(1, 800)))
+  expect_text_in_its_boxes(image)
+  expect boxes_in(image).any(
+    box => (box.amount + box.words.join("")).replace(" ", "").contains(written.replace(" ", ""))
+  )
 }
