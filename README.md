@@ -10,7 +10,7 @@
     tmp/prepcard examples/lasagne.recipe -o examples/lasagne.svg
     tmp/prepcard --width 600 < examples/benedict.recipe > tmp/benedict.svg
 
-A card is 800 pixels wide unless you say otherwise. The exit code is 1 for a mistake in the recipe, 2 for a wrong option or a file that can't be read, and 3 if the card can't be written.
+A card is 800 pixels wide unless you say otherwise. You get a warning if it has to be wider, or if it's so huge that the search for the shortest card stopped early. The exit code is 1 for a mistake in the recipe, 2 for a wrong option or a file that can't be read, and 3 if the card can't be written.
 
 ## Writing a recipe
 
@@ -49,15 +49,23 @@ Everything has to be used up exactly, or there's no card. With `25 g butter` in 
 
 ## What's proved, and what isn't
 
-**Proved**
-- In the table that's worked out for each panel, a step's cell spans exactly the rows that have gone into it. A shared preparation counts as one row.
-- A preparation that's used in two places has its own panel, which ends in the cell that makes it.
-- Shares that are accepted add up to exactly one, and each step that names a share gets just that. The amount that's worked out for a share of a measured ingredient is exact.
+**Proved, for every recipe that's accepted**
+- **Spans.** The rows that are level with a step's box on the card are exactly those that have gone into it, in order, and each lies wholly beside it. A shared preparation counts as one row.
+- **Ingredients add back.** Each ingredient is used, and a measured one's portions add up to its stated amount, exactly and in the same unit. The portions of an amount in words name shares that add up to one.
+- **Preparations add back.** The shares that steps take of a preparation come to one batch with its held part, whether one step takes that part or it's set aside.
+- **Parts are as asked.** The part that's worked out for `1/3 of sugar` or `30 g butter` is just that share or that amount.
+- **Made once.** Each step has just one box on the card, and so does each portion and each use of a shared preparation. A preparation that's used in two places has its own panel, which ends in the cell that makes it.
+- **Numbers.** The text for an amount or a share, such as 1½, 2 5/12 or 0.35, reads as exactly the fraction that was worked out.
+- **Room.** No box covers another, and wrapping a text keeps all of its words in order.
+
+The proofs begin with the recipe as it was read, and end with a list of boxes, each of which is for one row or step. They don't show that a recipe is accepted, or that the program never stops with a panic.
 
 **Checked on every run**
-- Each step has one cell in all of the panels, so nothing is made twice or left out.
+- The chosen columns leave each cell the width that its words were measured to need. The proofs about where boxes lie from left to right rely on this check.
 
 **Only tested**
-- Reading the recipe, passing each step's share to those proved parts, and accepting every recipe that adds up.
-- Turning the tables into the picture. Tests draw random recipes, and read the spans, amounts and panels back from the SVG. They also check that no boxes overlap, and that text stays in its box. That assumes Helvetica, Arial or Liberation Sans, and the widths of characters outside ASCII are estimates.
-- That no other column widths give a shorter panel, by trying them all on small tables. The strip of amounts isn't part of that search, and on a huge recipe it stops early with the best that it has found.
+- Reading the recipe's lines, names and numbers, accepting every recipe that adds up, and naming the line to mend in one that doesn't.
+- That each part goes to the step that asked for it, and not to another step that uses the same thing.
+- Putting the right text in each box, the panels' headings, and writing the SVG. Tests draw random recipes with every kind of amount and share, and read the spans, amounts and panels back from the SVG.
+- That text stays in its box, and that boxes stay on the card. That assumes Helvetica, Arial or Liberation Sans, and the widths of characters outside ASCII are estimates.
+- That the card is no taller than it has to be, by trying all the widths of the columns on small tables, and of the strip of amounts on random recipes. The exception is a card that comes with the warning above, which no recipe of up to 100 steps got in trials.
