@@ -127,6 +127,7 @@ pub fn lay_out(dish: Recipe, wanted_width: Int, allowance: Budget = Budget {}) -
   card.add_banner(:title, none, title, proof_only(dish.steps))
   card.add_banner(:notes, none, notes, proof_only(dish.steps))
   for at, words in wordings {
+    // All that's above `card.height` keeps the rules, and each panel goes below it.
     invariant is_band(dish.steps, card.blocks, 0, card.height)
     invariant every subject: Subject {
       blocks_for(card.blocks, subject)
@@ -189,7 +190,6 @@ fn Card.add_banner(
   area = Area { x: margin, y: @height, width, height: wrapped.size * pitch + 2 * around }
   lines = set_lines(wrapped, area, margin + padding, :start, pitch)
   banner = Block { kind, panel, area, lines }
-  proof bands_stack(steps, @blocks, [banner], @height, @height + area.height)
   @blocks.push(banner)
   @height += area.height
 }

@@ -74,6 +74,8 @@ pub fn Grid.new(row_count: Size, spans: [Span]) -> Grid {
   var rightmost = List.filled_by(row_count, row => row)
   for at, span in spans {
     invariant begins_with_rows(cells, row_count) and has_spans(cells, row_count, spans[..at])
+
+    // The cells so far are already trees, whose roots in this span become its children.
     invariant is_tree(cells) and are_rightmost(rightmost, cells) and rightmost.size == row_count
 
     children = children_of(span, cells, rightmost)
@@ -113,10 +115,8 @@ fn children_of(span: Span, cells: [Cell], rightmost: [Int]) -> List<Int> {
   while row < span.end_row {
     // No cell crosses the top of this row, so the rightmost that begins there has no parent.
     invariant span.first_row <= row <= span.end_row and is_between_cells(row, cells)
-    invariant are_children(children, cells, span.first_row, row)
 
     child = rightmost[row]
-    prove cells[child].parent is none
     children.push(child)
     row = cells[child].end_row
   }
@@ -207,7 +207,6 @@ pub fn Grid.row_edges(self, needs: [Int]) -> List<Int> {
 
   var heights = List.filled(@row_count, 0)
   for at, cell in @cells {
-    invariant heights.size == @row_count
     invariant every done in 0..at {
       heights[@cells[done].first_row..@cells[done].end_row].sum() >= needs[done]
     }

@@ -193,7 +193,6 @@ fn place(steps: [Step], counts: [Int], step: Size, edit rows: List<Input>, edit 
     // Rows are only added at the end, so a step's own are adjacent, and earlier spans still hold.
     invariant rows == old rows + gone_in(steps, step, at)
     invariant rows.size >= first_row + at
-    invariant are_nested(spans, rows.size) and are_added_below(spans, old spans, first_row)
     invariant every subject: Subject {
       cells_for(rows, spans, subject)
         == cells_for(old rows, old spans, subject) + times_before(steps, step, at, subject)

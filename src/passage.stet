@@ -56,8 +56,6 @@ pub fn Passage.wrap(self, width: Int) -> List<List<Word>> {
 
   var lines = List<List<Word>>(), start = 0
   while start < @words.size {
-    invariant start <= @words.size and lines.flat_map(line => line) == @words[..start]
-
     (end, _) = @fill_line(start, width)
     lines.push(copy @words[start..end])
     start = end

@@ -31,7 +31,6 @@ pub proof fn total_of_pieces(terms: [Ratio], pieces: [Int], whole: Int) {
   if terms.size > 0 {
     last = terms.size - 1
     total_of_pieces(terms[..last], pieces[..last], whole)
-    prove pieces.sum() == pieces[..last].sum() + pieces[last]
   }
 }
 
@@ -76,14 +75,6 @@ pub proof fn same_share_of(
   claim other_part.equals(part)
 
   prove all.times(other_share).equals(all.times(share))
-
-  equals_is_transitive(other_part, all.times(other_share), all.times(share))
-  equals_is_transitive(other_part, all.times(share), part)
-}
-
-proof fn equals_is_transitive(a: Ratio, b: Ratio, c: Ratio) {
-  require a.equals(b), b.equals(c)
-  claim a.equals(c)
 }
 
 proof fn distributes(all: Ratio, part: Ratio, share: Ratio, other_part: Ratio, other_share: Ratio) {
@@ -150,18 +141,9 @@ spec fn end_of_digits(text: [u8]) -> Int {
 
 // How each way of writing a number reads, whatever its digits are.
 
-proof fn digits_end(digits: [u8], rest: [u8]) {
-  require every c in digits { '0' <= c <= '9' }
-  require rest.size == 0 or not '0' <= rest[0] <= '9'
-  claim end_of_digits(digits + rest) == digits.size
-  claim (digits + rest)[..digits.size] == digits and (digits + rest)[digits.size..] == rest
-}
-
 pub proof fn reads_whole(whole: [u8]) {
   require is_digits(whole)
   claim number_in(whole) == Ratio { top: value_of_digits(whole, 10), bottom: 1 }
-
-  digits_end(whole, [])
 }
 
 pub proof fn reads_sign(whole: [u8], sign: [u8]) {
@@ -169,8 +151,6 @@ pub proof fn reads_sign(whole: [u8], sign: [u8]) {
   claim if sign_value(sign) is some(part) {
     number_in(whole + sign) == mixed(value_of_digits(whole, 10), part)
   }
-
-  if sign_value(sign) is not none { digits_end(whole, sign) }
 }
 
 pub proof fn reads_slashed(top: [u8], bottom: [u8]) {
@@ -178,8 +158,6 @@ pub proof fn reads_slashed(top: [u8], bottom: [u8]) {
   claim slashed(top + "/" + bottom)
     == Ratio { top: value_of_digits(top, 10), bottom: value_of_digits(bottom, 10) }
   claim number_in(top + "/" + bottom) == slashed(top + "/" + bottom)
-
-  digits_end(top, "/" + bottom)
 }
 
 pub proof fn reads_mixed(whole: [u8], rest: [u8]) {
@@ -187,8 +165,6 @@ pub proof fn reads_mixed(whole: [u8], rest: [u8]) {
   claim if slashed(rest) is some(part) {
     number_in(whole + "\u{a0}" + rest) == mixed(value_of_digits(whole, 10), part)
   }
-
-  digits_end(whole, "\u{a0}" + rest)
 }
 
 pub proof fn reads_decimal(whole: [u8], places: [u8]) {
@@ -197,6 +173,4 @@ pub proof fn reads_decimal(whole: [u8], places: [u8]) {
     top: value_of_digits(places, 10),
     bottom: 10.power(places.size),
   })
-
-  digits_end(whole, "." + places)
 }

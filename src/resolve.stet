@@ -170,7 +170,6 @@ fn find_requests(listed: Draft) -> Requests {
 
   for at, step in listed.steps {
     invariant sources.size == at and names.are_before(at)
-    invariant every _, own in takers { own.size > 0 }
     invariant every source: Source {
       (takers.get(source)?.size else 0) == times_named(sources, source)
     }
@@ -380,8 +379,6 @@ fn divide_preparation(at: Size, step: ListedStep, takers: [Taker]) -> List<Input
     if holders.is_empty() and step.hold_back is some(held) {
       prove shares.map(share => share.value()) == taken + [shares[takers.size].value()]
       ratio.same_last(taken, shares[takers.size].value(), held.share.value())
-    } else {
-      prove shares.map(share => share.value()) == taken
     }
   }
 

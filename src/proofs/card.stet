@@ -15,24 +15,11 @@ spec fn are_between(blocks: [Block], top: Int, bottom: Int) -> Bool {
   }
 }
 
-proof fn nothing_is_beside(blocks: [Block], area: Area) {
-  require every block in blocks { not block.area.is_level_with(area) }
-  claim rows_beside(blocks, area).size == 0
-}
-
 proof fn bands_stack(steps: [Step], upper: [Block], lower: [Block], middle: Int, bottom: Int) {
   require is_band(steps, upper, 0, middle), is_band(steps, lower, middle, bottom)
   claim is_band(steps, upper + lower, 0, bottom)
 
-  prove every block in upper { spans_exactly(steps, upper + lower, block) } by {
-    nothing_is_beside(lower, block.area)
-  }
-
-  prove every block in lower { spans_exactly(steps, upper + lower, block) } by {
-    nothing_is_beside(upper, block.area)
-  }
-
-  prove are_apart(upper + lower)
+  prove every block in upper { spans_exactly(steps, upper + lower, block) }
 }
 
 // Says that the blocks are a grid's cells, with these edges.
@@ -53,11 +40,6 @@ spec fn is_rising(ys: [Int]) -> Bool {
   every lower in 0..ys.size {
     every upper in 0..lower { ys[upper] < ys[lower] }
   }
-}
-
-proof fn rises_by_steps(ys: [Int]) {
-  require every row in 0..ys.size - 1 { ys[row] < ys[row + 1] }
-  claim is_rising(ys)
 }
 
 proof fn cells_are_apart(blocks: [Block], cells: Grid, xs: [Int], ys: [Int], top: Int) {
@@ -86,10 +68,7 @@ proof fn a_run_is_beside(blocks: [Block], rows: [Input], span: Span, area: Area,
 
   claim rows_beside(blocks[..end], area) == rows[min(span.first_row, end)..min(span.end_row, end)]
 
-  if end > 0 {
-    a_run_is_beside(blocks, rows, span, area, end - 1)
-    prove blocks[..end] == blocks[..end - 1] + [blocks[end - 1]]
-  }
+  if end > 0 { a_run_is_beside(blocks, rows, span, area, end - 1) }
 }
 
 // Says that the blocks are about the panel's rows, and then its steps.
@@ -113,12 +92,8 @@ proof fn a_step_is_exact(
   claim spans_exactly(steps, blocks, blocks[at])
 
   span = panel.spans[at - panel.rows.size]
-  prove every row in 0..panel.rows.size {
-    blocks[row].area.is_level_with(blocks[at].area) == (span.first_row <= row < span.end_row)
-  }
 
   cells_are_apart(blocks, cells, xs, ys, top)
-  prove every row in span.first_row..span.end_row { blocks[row].area.leads_into(blocks[at].area) }
   a_run_is_beside(blocks, panel.rows, span, blocks[at].area, blocks.size)
 }
 
@@ -137,9 +112,6 @@ proof fn a_table_is_a_band(
   require ys[0] == 0, every cell in cells.cells { ys[cell.first_row] < ys[cell.end_row] }
   claim is_band(steps, blocks, top, top + ys[cells.row_count])
 
-  prove every row in 0..ys.size - 1 { cells.cells[row].first_row == row and ys[row] < ys[row + 1] }
-
-  rises_by_steps(ys)
   cells_are_apart(blocks, cells, xs, ys, top)
   prove every at in panel.rows.size..blocks.size { spans_exactly(steps, blocks, blocks[at]) } by {
     a_step_is_exact(steps, panel, blocks, cells, xs, ys, top, at)

@@ -68,8 +68,6 @@ proof fn add_up_by_taker(steps: [Step], end: Int, subject: Subject) {
   if end > 0 {
     add_up_by_taker(steps, end - 1, subject)
     inputs_bring_the_cells(steps, end - 1, steps[end - 1].inputs.size, subject)
-    prove steps[..end].flat_map(step => step.inputs)
-      == steps[..end - 1].flat_map(step => step.inputs) + steps[end - 1].inputs
   }
 }
 
