@@ -53,6 +53,13 @@ test "a mistake leaves the old card alone" with scenarios {
   })
 }
 
+test "a recipe that's read from standard input isn't overwritten by its card" with scenarios {
+  with_tool(() => {
+    expect run_command("-o tea", input: tea) == refusal(2, "the card would overwrite the recipe")
+    expect read_file("tea") == tea
+  })
+}
+
 test "each other failure has its message and its exit code" with scenarios {
   with_tool(() => {
     write_file("latin1", [0xe9, 0x20])
