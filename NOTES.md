@@ -30,4 +30,4 @@
 - A preparation has no stated amount, so it's divided and held back by shares only. A step holds back one part, and one later step may take it.
 - `1/2 of lemons` is half of all the lemons, and `1/2 lemons` is half of one. From 1 up, both are counts.
 - The program refuses fractions that need more than 64 bits, more than 4,096 steps in a line in one panel, and a `--width` above 1,000,000.
-- A refused recipe leaves any old card alone, and a card never overwrites the recipe file that was named.
+- A refused recipe leaves any old card alone, and a card never overwrites a file that holds its recipe, even if that was read from a pipe.

@@ -33,6 +33,20 @@ fn read_input(options: Options) -> Text {
     else fail Failure { exit_code: 1, message: "the recipe isn't UTF-8 text" }
 }
 
+// A pipe doesn't say which file it was filled from, so this goes by what the file holds.
+fn holds_recipe(out: Path, text: Str) -> Bool {
+  stat = io.stat(out) else return false
+  stat.kind is :file and stat.size == text.size and io.read(out) == text.bytes
+}
+
+fn write_card(options: Options, text: Str, image: Str) {
+  if options.out is some(out) and holds_recipe(out.path(), text) {
+    fail Failure { exit_code: 2, message: "the card would overwrite the recipe" }
+  }
+
+  io.save_or_print(options.out?.path(), add => add(image))
+}
+
 fn run(options: Options) {
   text = read_input(options) catch io.Error(e) { fail Failure { exit_code: 2, message: "{e}" } }
   recipe = resolve.read_recipe(text) catch Mistake { line, message } {
@@ -44,8 +58,7 @@ fn run(options: Options) {
     fail Failure { exit_code: 1, message: "too many steps follow one another to draw them" }
   }
 
-  image = svg.draw(page)
-  io.save_or_print(options.out?.path(), add => add(image)) catch e {
+  write_card(options, text, svg.draw(page)) catch io.Error(e) {
     fail Failure { exit_code: 3, message: "couldn't write the card: {e}" }
   }
 
