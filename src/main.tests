@@ -73,6 +73,12 @@ test "each other failure has its message and its exit code" with scenarios {
   })
 }
 
+test "a card whose name can't be looked up is one that can't be written" with scenarios {
+  with_tool(() => {
+    expect run_command("tea -o {"x".repeat(300)}").exit_code == 3
+  })
+}
+
 const examples = embed "../examples/"
 
 test "every example fits the usual width" with scenarios {
