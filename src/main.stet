@@ -24,23 +24,19 @@ Options is cli.Cli {
 data Failure { exit_code: u8, message: Text }
 
 fn read_input(options: Options) -> Text {
-  source = options.recipe?.path()
-  if source is some(from) and options.out is some(to) and io.is_same_file(from, to.path()) {
-    fail Failure { exit_code: 2, message: "the card would overwrite the recipe" }
-  }
-
-  io.reader_or_stdin(source).read_all().into_text()
+  io.reader_or_stdin(options.recipe?.path()).read_all().into_text()
     else fail Failure { exit_code: 1, message: "the recipe isn't UTF-8 text" }
 }
 
-// A pipe doesn't say which file it was filled from, so this goes by what the file holds.
-fn holds_recipe(out: Path, text: Str) -> Bool {
+// A pipe doesn't say which file it was filled from, so what `out` holds counts too.
+fn is_recipe(out: Path, source: Path?, text: Str) -> Bool {
+  if source is some(from) and io.is_same_file(from, out) { return true }
   stat = io.stat(out) else return false
   stat.kind is :file and stat.size == text.size and io.read(out) == text.bytes
 }
 
 fn write_card(options: Options, text: Str, image: Str) {
-  if options.out is some(out) and holds_recipe(out.path(), text) {
+  if options.out is some(out) and is_recipe(out.path(), options.recipe?.path(), text) {
     fail Failure { exit_code: 2, message: "the card would overwrite the recipe" }
   }
 
