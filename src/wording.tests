@@ -35,6 +35,18 @@ test "a part names its total, and a part that's set aside is called out" {
     ]
 }
 
+test "a quantity in a note isn't given again with each part" {
+  expect said("""
+    recipe: Test
+    ingredients:
+    sugar: 1 cup, 200 g
+    steps:
+    base = 1/4 of sugar: melt
+    sauce = base + rest of sugar: whisk
+    """)[0][1..3]
+    == ["¼ cup|sugar (of 1 cup, 200 g)", "¾ cup|sugar (of 1 cup, 200 g)"]
+}
+
 test "a shared panel says where it goes, and its rows say where they're from" {
   expect said("""
     recipe: Test
