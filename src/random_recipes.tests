@@ -12,6 +12,7 @@ pub type Stated = measured(Quantity) | worded(Text) | open(Text)
 
 pub data Model {
   stated: List<Stated>,
+  notes: List<Text>,
   portions: List<Use>,
   draws: List<Use>,
   held_back: Map<Int, (Int, Int)>,  // The share that a step holds back, whether or not it's used.
@@ -22,6 +23,7 @@ pub data Model {
 const verbs: List<Text> = ["stir", "until", "WWWWW", "caramelize", "a", "sauté", "well"]
 const worded: List<Text> = ["2-3 cloves", "1 lb 4 oz", "1,5 kg", "a good handful or two"]
 const open: List<Text> = ["", "to taste", "as needed"]
+const notes: List<Text> = ["", "", "cold", "200 g", "plus one yolk", "soft, in 2 cm dice"]
 
 fn pick(edit rng: random.Rng, texts: [Text]) -> Text { texts[rng.below(texts.size)] }
 
@@ -78,7 +80,16 @@ fn Model.add_draws(edit self, edit rng: random.Rng, step: Int, step_count: Int) 
 
 pub fn random_recipe(seed: u32, step_count: Size) -> Model {
   var rng = random.new(seed)
-  var model = Model { stated: [], portions: [], draws: [], held_back: Map(), actions: [], text: "" }
+  var model = Model {
+    stated: [],
+    notes: [],
+    portions: [],
+    draws: [],
+    held_back: Map(),
+    actions: [],
+    text: "",
+  }
+
   for step in 0..step_count {
     if step < step_count - 1 { model.add_draws(edit rng, step, step_count) }
     least = if model.draws.any(draw => draw.step == step) { 0 } else { 1 }
@@ -90,15 +101,20 @@ pub fn random_recipe(seed: u32, step_count: Size) -> Model {
     model.actions.push(List.filled_by(rng.between(1, 12), _ => pick(edit rng, verbs)).join(" "))
   }
 
+  model.notes = model.stated.map(_ => pick(edit rng, notes))
   var ingredients = List.filled_by(model.stated.size, at => match model.stated[at] {
-    :measured(all) => "i{at}: {write_quantity(edit rng, all)}"
-    :worded(words) | :open(words) => "i{at}: {words}"
+    :measured(all) => "i{at}: {write_quantity(edit rng, all)}{model.note_of(at)}"
+    :worded(words) | :open(words) => "i{at}: {words}{model.note_of(at)}"
   })
 
   rng.shuffle(edit ingredients)
   steps = List.filled_by(step_count, step => model.write_step(edit rng, step))
   model.text = "recipe: Random\ningredients:\n{ingredients.join("\n")}\nsteps:\n{steps.join("\n")}"
   model
+}
+
+fn Model.note_of(self, ingredient: Int) -> Text {
+  if @notes[ingredient].is_empty() { "" } else { ", {@notes[ingredient]}" }
 }
 
 fn Model.write_step(self, edit rng: random.Rng, step: Int) -> Text {
@@ -189,15 +205,20 @@ fn Quantity.shown(self) -> Text {
   "{number} {@counted_unit()}".trim()
 }
 
-// The amount and the words that a portion's row should show.
+// The amount and the words that a portion's row should show. A note is about all of an ingredient,
+// so it only ever comes with the stated amount.
 pub fn Model.portion_row(self, use: Use) -> (Text, Text) {
   name = "i{use.source}"
+  note = @note_of(use.source)
   is_divided = use.weight < use.of
   match @stated[use.source] {
-    :measured(all) if is_divided => (all.part(use).shown(), "{name} (of {all.shown()})")
-    :measured(all) => (all.shown(), name)
-    :worded(words) if is_divided => ("{mixed_number(use.weight, use.of)} of {words}", name)
-    :worded(words) | :open(words) => (words, name)
+    :measured(all) if is_divided => (all.part(use).shown(), "{name} (of {all.shown()}{note})")
+    :measured(all) => (all.shown(), name + note)
+    :worded(words) if is_divided => (
+      "{mixed_number(use.weight, use.of)} of {words}",
+      if note.is_empty() { name } else { "{name} (of {words}{note})" },
+    )
+    :worded(words) | :open(words) => (words, name + note)
   }
 }
 

@@ -104,6 +104,7 @@ test "the random recipes have every kind of amount, and every way to take one" {
     "rest of i",
     "rest of s",
     "held s",
+    ", 200 g",
   )
   expect models.any(model => model.text.contains(phrase))
 
@@ -150,7 +151,7 @@ test "the amounts on the card add back to the chef's" (seed: u32, steps: StepCou
   model = random_recipe(seed, steps)
   boxes = boxes_in(image_of(model, 800))
   for at, stated in model.stated {
-    amounts = boxes.filter(box => box.words[0] == "i{at}").map(box => box.amount)
+    amounts = boxes.filter(box => box.words[0].trim_suffix(",") == "i{at}").map(box => box.amount)
     match stated {
       :measured(all) =>
         expect amounts.sum(amount => parts_in(amount)) == all.top * parts_in_one / all.bottom
