@@ -26,7 +26,7 @@
 - A part of a decimal amount is shown as a decimal if four places are exact, and otherwise as a fraction. Nothing is rounded.
 - An amount that isn't one number and a unit, such as `2-3 cloves` or `1,5 kg`, is shown as written. It can only be divided by shares, as in "½ of 2-3 cloves".
 - An ingredient with no amount, or with `to taste` or `as needed`, can go into any number of steps, and can't be divided.
-- An ingredient's note is repeated unchanged on each of its rows.
+- An ingredient's note is about all of it, so a part's row gives the note with the stated amount, as in "¼ cup sugar (of 1 cup, 200 g)". No sums are done on a note.
 - A preparation has no stated amount, so it's divided and held back by shares only. A step holds back one part, and one later step may take it.
 - `1/2 of lemons` is half of all the lemons, and `1/2 lemons` is half of one. From 1 up, both are counts.
 - The program refuses fractions that need more than 64 bits, more than 4,096 steps in a line in one panel, and a `--width` above 1,000,000.

@@ -24,9 +24,9 @@
 <g><rect x="12" y="558" width="449" height="28" fill="#fff" stroke="#7d766a" shape-rendering="crispEdges"/><text x="93" y="578" text-anchor="end"><tspan font-size="16" font-weight="700" fill="#23201c">to taste</tspan></text><text x="101" y="578" text-anchor="start"><tspan font-size="16" font-weight="400" fill="#23201c">salt</tspan></text></g>
 <g><rect x="12" y="586" width="202" height="28" fill="#fff" stroke="#7d766a" shape-rendering="crispEdges"/><text x="93" y="606" text-anchor="end"><tspan font-size="16" font-weight="700" fill="#23201c">18 sheets</tspan></text><text x="101" y="606" text-anchor="start"><tspan font-size="16" font-weight="400" fill="#23201c">pasta</tspan></text></g>
 <g><rect x="12" y="614" width="562" height="28" fill="#d6efe9" stroke="#7d766a" shape-rendering="crispEdges"/><text x="93" y="634" text-anchor="end"><tspan font-size="16" font-weight="700" fill="#23201c">¾ batch</tspan></text><text x="101" y="634" text-anchor="start"><tspan font-size="16" font-weight="700" fill="#0b6158">[A]</tspan><tspan font-size="16" font-weight="400" fill="#23201c"> béchamel</tspan></text></g>
-<g><rect x="12" y="642" width="562" height="28" fill="#fff" stroke="#7d766a" shape-rendering="crispEdges"/><text x="93" y="662" text-anchor="end"><tspan font-size="16" font-weight="700" fill="#23201c">1 cup</tspan></text><text x="101" y="662" text-anchor="start"><tspan font-size="16" font-weight="400" fill="#23201c">parmesan,</tspan><tspan font-size="14" font-weight="400" fill="#5f594f"> grated (of 1½ cups)</tspan></text></g>
+<g><rect x="12" y="642" width="562" height="28" fill="#fff" stroke="#7d766a" shape-rendering="crispEdges"/><text x="93" y="662" text-anchor="end"><tspan font-size="16" font-weight="700" fill="#23201c">1 cup</tspan></text><text x="101" y="662" text-anchor="start"><tspan font-size="16" font-weight="400" fill="#23201c">parmesan</tspan><tspan font-size="14" font-weight="400" fill="#5f594f"> (of 1½ cups, grated)</tspan></text></g>
 <g><rect x="12" y="670" width="669" height="28" fill="#d6efe9" stroke="#7d766a" shape-rendering="crispEdges"/><text x="93" y="690" text-anchor="end"><tspan font-size="16" font-weight="700" fill="#23201c">¼ batch</tspan></text><text x="101" y="690" text-anchor="start"><tspan font-size="16" font-weight="700" fill="#0b6158">[A]</tspan><tspan font-size="16" font-weight="400" fill="#23201c"> béchamel</tspan><tspan font-size="16" font-weight="700" fill="#b02a0c"> held back</tspan></text></g>
-<g><rect x="12" y="698" width="669" height="28" fill="#fff" stroke="#7d766a" shape-rendering="crispEdges"/><text x="93" y="718" text-anchor="end"><tspan font-size="16" font-weight="700" fill="#23201c">½ cup</tspan></text><text x="101" y="718" text-anchor="start"><tspan font-size="16" font-weight="400" fill="#23201c">parmesan,</tspan><tspan font-size="14" font-weight="400" fill="#5f594f"> grated (of 1½ cups)</tspan></text></g>
+<g><rect x="12" y="698" width="669" height="28" fill="#fff" stroke="#7d766a" shape-rendering="crispEdges"/><text x="93" y="718" text-anchor="end"><tspan font-size="16" font-weight="700" fill="#23201c">½ cup</tspan></text><text x="101" y="718" text-anchor="start"><tspan font-size="16" font-weight="400" fill="#23201c">parmesan</tspan><tspan font-size="14" font-weight="400" fill="#5f594f"> (of 1½ cups, grated)</tspan></text></g>
 <g><rect x="214" y="306" width="130" height="112" fill="#fbeecb" stroke="#7d766a" shape-rendering="crispEdges"/><text x="279" y="358" text-anchor="middle"><tspan font-size="16" font-weight="700" fill="#4a443b">1.</tspan><tspan font-size="16" font-weight="400" fill="#23201c"> sweat</tspan></text><text x="279" y="378" text-anchor="middle"><tspan font-size="16" font-weight="400" fill="#23201c">10 min, no color</tspan></text></g>
 <g><rect x="214" y="418" width="130" height="56" fill="#fbeecb" stroke="#7d766a" shape-rendering="crispEdges"/><text x="279" y="442" text-anchor="middle"><tspan font-size="16" font-weight="700" fill="#4a443b">2.</tspan><tspan font-size="16" font-weight="400" fill="#23201c"> brown hard,</tspan></text><text x="279" y="462" text-anchor="middle"><tspan font-size="16" font-weight="400" fill="#23201c">in batches</tspan></text></g>
 <g><rect x="344" y="306" width="117" height="196" fill="#fbeecb" stroke="#7d766a" shape-rendering="crispEdges"/><text x="402" y="400" text-anchor="middle"><tspan font-size="16" font-weight="700" fill="#4a443b">3.</tspan><tspan font-size="16" font-weight="400" fill="#23201c"> reduce until</tspan></text><text x="402" y="420" text-anchor="middle"><tspan font-size="16" font-weight="400" fill="#23201c">nearly dry</tspan></text></g>

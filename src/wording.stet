@@ -1,7 +1,7 @@
 // Decides what each panel's heading and cells say.
 import ./panels { Panel, Subject }
 import ./passage { Passage }
-import ./recipe { Draw, Portion, Recipe }
+import ./recipe { Draw, Ingredient, Portion, Recipe }
 
 // A shared panel is known by its place on the card, which gives it a letter and a color.
 pub type Role = ingredient | drawn_from(panel: Int) | step
@@ -73,21 +73,33 @@ fn describe_uses(recipe: Recipe) -> List<List<Text>> {
 
 fn describe_portion(recipe: Recipe, portion: Portion) -> Content {
   ingredient = recipe.ingredients[portion.ingredient]
-  var words =
-    Passage.of(:plain, ingredient.name + if ingredient.note.is_empty() { "" } else { "," })
-  words.add(:aside, ingredient.note)
-
-  // A part of a worded amount already names the whole.
-  if not portion.share.is_one() and ingredient.amount is :measured(total) {
-    words.add(:aside, "(of {total.text()})".replace(" ", "\u{a0}"))
-  }
-
   Content {
     subject: proof_only(:row(:portion(portion))),
     role: :ingredient,
     amount: Passage.of(:strong, portion.amount.text()),
-    words,
+    words: if portion.share.is_one() { name_whole(ingredient) } else { name_part(ingredient) },
   }
+}
+
+fn name_whole(ingredient: Ingredient) -> Passage {
+  var words =
+    Passage.of(:plain, ingredient.name + if ingredient.note.is_empty() { "" } else { "," })
+  words.add(:aside, ingredient.note)
+  words
+}
+
+// A note such as "200 g" or "plus one yolk" is about the whole amount, so it stays with that.
+fn name_part(ingredient: Ingredient) -> Passage {
+  var words = Passage.of(:plain, ingredient.name)
+  note = if ingredient.note.is_empty() { "" } else { ", {ingredient.note}" }
+  whole = match ingredient.amount {
+    :measured(total) => total.text().replace(" ", "\u{a0}")
+    _ if note.is_empty() => return words  // A part of a worded amount already names the whole.
+    else => ingredient.amount.text()
+  }
+
+  words.add(:aside, "(of\u{a0}{whole}{note})")
+  words
 }
 
 fn describe_draw(recipe: Recipe, draw: Draw, panel: Int) -> Content {

@@ -27,8 +27,8 @@ test "a part names its total, and a part that's set aside is called out" {
     == [
       [
         "",
-        "83⅓ g|butter, cold (of 250 g)",
-        "166⅔ g|butter, cold (of 250 g)",
+        "83⅓ g|butter (of 250 g, cold)",
+        "166⅔ g|butter (of 250 g, cold)",
         "|1. melt hold back ¼ for the pass",
         "|2. whisk",
       ],
