@@ -97,3 +97,8 @@ test "refuses names that are unknown, repeated or never used" {
   expect outcome("oil\nsalt", ["a = oil: x"]) == "4: no step uses 'salt'"
   expect outcome("oil", ["a = oil: x", "b = oil: x"]) == "5: no later step uses 'a'"
 }
+
+test "a ratio in a name isn't read as an amount" {
+  expect outcome("syrup 2:1: 100 ml", ["a = syrup 2:1: shake"])
+    .starts_with("3: a name can't have : in it")
+}
