@@ -102,3 +102,20 @@ test "a ratio in a name isn't read as an amount" {
   expect outcome("syrup 2:1: 100 ml", ["a = syrup 2:1: shake"])
     .starts_with("3: a name can't have : in it")
 }
+
+test "a name with any sign in it is read whole, or else refused" {
+  sign = Char(u8(each(33..127)))
+  (ingredient, step) = each(("syrup 2{sign}1", "a"), ("syrup", "mix 2{sign}1"))
+  colon = each(": ", ":")
+  stated = each("", "100 ml")
+  text = recipe_text(if stated.is_empty() { ingredient } else { ingredient + colon + stated }, [
+    "{step} = {ingredient}{colon}shake",
+  ])
+  recipe = read_recipe(text) catch _ {
+    expect sign is ':' | '+' | '='
+    return
+  }
+
+  expect recipe.ingredients.map(each => (each.name, each.amount.text())) == [(ingredient, stated)]
+  expect recipe.steps.map(each => (each.name, each.action)) == [(step, "shake")]
+}
