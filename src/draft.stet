@@ -93,8 +93,19 @@ fn check_name(line: Int, name: Str) {
   }
 }
 
+// A line is cut at its first colon, which mustn't be the one in a name such as "syrup 2:1".
+fn check_colons(line: Int, content: Str) {
+  if content.cut(':') is (_, some(after)) and not after.starts_with(" ") and after.has(':') {
+    fail Mistake {
+      line,
+      message: "a name can't have : in it; if the first : ends the name, put a space after it",
+    }
+  }
+}
+
 // The note follows a comma and a space, so that "1,5 kg" isn't read as 1 with the note "5 kg".
 fn Draft.add_ingredient(edit self, line: Int, content: Str) {
+  check_colons(line, content)
   (name, details) = halves(content, ":")
   check_name(line, name)
   (quantity, note) = halves(details, ", ")
@@ -108,6 +119,7 @@ fn Draft.add_step(edit self, line: Int, content: Str) {
     return @add_hold_back(line, content[hold_back_words.size..])
   }
 
+  check_colons(line, content)
   (name, sum) = halves(formula, "=")
   uses = sum.split('+').map(use => Text(use.trim()))
   if action.is_empty() or uses.any(use => use.is_empty()) {
