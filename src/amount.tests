@@ -36,6 +36,20 @@ test "no sums are done on an amount that isn't one number and a unit" {
   expect part_of(text, 1, 2) == "½ of {text}"
 }
 
+test "an amount that's joined to a second one is only divided by naming the share" {
+  first = each("1", "2 1/2", "1 cup", "0.5 lb")
+  space = each(" ", "-")
+  joint = each("and", "or", "to", "plus", "AND", "Or", "&", "+")
+  second = each("half", "a half", "three", "3", "½")
+  text = first + space + "{joint} {second}".replace(" ", space)
+  expect part_of(text, 1, 2) == "½ of {text}"
+}
+
+test "a unit may begin or end like a joining word" {
+  unit = each("oranges", "tomatoes", "large sandwiches", "fl-oz")
+  expect part_of("4 {unit}", 1, 2) == "2 {unit}"
+}
+
 test "an open amount has no parts" {
   expect parse(each("", "To taste", "as needed")) is :open(_)
   expect part_of("to taste", 1, 2) == "to taste"
