@@ -24,7 +24,7 @@
 - Numbers are written as `3`, `0.25`, `3/4`, `1 1/2` or `1½`. A dot is always a decimal point.
 - Units are never converted, and their case counts. Common words such as cup and cups match each other.
 - A part of a decimal amount is shown as a decimal if four places are exact, and otherwise as a fraction. Nothing is rounded.
-- An amount that isn't one number and a unit, such as `2-3 cloves` or `1,5 kg`, is shown as written. It can only be divided by shares, as in "½ of 2-3 cloves".
+- An amount that isn't one number and a unit, such as `2-3 cloves`, `1 or two` or `1,5 kg`, is shown as written. It can only be divided by shares, as in "½ of 2-3 cloves".
 - An ingredient with no amount, or with `to taste` or `as needed`, can go into any number of steps, and can't be divided.
 - An ingredient's note is about all of it, so a part's row gives the note with the stated amount, as in "¼ cup sugar (of 1 cup, 200 g)". No sums are done on a note.
 - A preparation has no stated amount, so it's divided and held back by shares only. A step holds back one part, and one later step may take it.

@@ -44,12 +44,21 @@ pub fn parse(text: Str) -> Amount {
   if parse_measure(text) is some(measure) { :measured(measure) } else { :worded(text) }
 }
 
-// Reads one number and its unit, if it has one. A unit has no number in it and at most two words,
-// or else half of "1 lb 4 oz" would be "½ lb 4 oz", and half of "1 and a half" "½ and a half".
+// Reads one number and its unit, if it has one.
 pub fn parse_measure(text: Str) -> Measure? {
   (number, unit) = unicode.split_prefix_where(text, c => not unicode.is_letter(c))
-  if unit.words().count() > 2 or unit.chars.any(is_numeral) { return none }
+  if not is_unit(unit) { return none }
   Measure { number: try fraction.parse(number.trim()), unit, is_decimal: number.has('.') }
+}
+
+const joining_words: List<Text> = ["and", "or", "to", "plus", "&", "+"]
+
+// A unit has at most two words, and no sign of a second amount. Otherwise half of "1 lb 4 oz" would
+// be "½ lb 4 oz", and half of "1 or two" would be "½ or two".
+fn is_unit(text: Str) -> Bool {
+  text.words().count() <= 2
+    and not text.chars.any(is_numeral)
+    and not text.lower_ascii().split_in(ascii_set(" -")).any(word => joining_words.has(word))
 }
 
 fn is_numeral(c: Char) -> Bool { unicode.category(c).label.starts_with("N") }
