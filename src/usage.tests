@@ -24,6 +24,10 @@ test "reads each way of asking" {
   expect pantry().read(each("1 eggs", "1 of eggs")) == measured(4, "1")
 }
 
+test "a share may be asked for in capitals" {
+  expect pantry().read("1/3 OF SUGAR")?.ask == :share(Fraction(1, 3))
+}
+
 test "a name may have spaces, digits or 'of' in it" {
   expect pantry().read("50 g brown sugar") == measured(1, "50 g")
   expect pantry().read("50 g 00 flour") == measured(2, "50 g")
