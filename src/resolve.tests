@@ -1,3 +1,5 @@
+import ./random_recipes { random_recipe }
+
 // The one ingredient is on line 3, and the steps begin on line 5.
 fn recipe_text(ingredient: Str, steps: [Str]) -> Text {
   "recipe: Test\ningredients:\n{ingredient}\nsteps:\n{steps.join("\n")}"
@@ -118,4 +120,16 @@ test "a name with any sign in it is read whole, or else refused" {
 
   expect recipe.ingredients.map(each => (each.name, each.amount.text())) == [(ingredient, stated)]
   expect recipe.steps.map(each => (each.name, each.action)) == [(step, "shake")]
+}
+
+fn shares_in(text: Str) -> List<(Source, Fraction)> {
+  read_recipe(text).steps.flat_map(step => step.inputs).map(input => match input {
+    :portion(portion) => (Source.ingredient(portion.ingredient), portion.share)
+    :draw(draw) => (Source.step(draw.step), draw.share)
+  })
+}
+
+test "a recipe in capitals is divided in the same way" (seed: u32) {
+  text = random_recipe(seed, 6).text.replace(" g i", " g of i")
+  expect shares_in(text.upper_ascii()) == shares_in(text)
 }
