@@ -59,10 +59,10 @@ pub fn parse(text: Str) -> Draft {
   draft
 }
 
-// Returns the trimmed text on each side of the first `separator`.
+// Returns the trimmed text on each side of the first `separator`, which may be in capitals there.
 fn halves(text: Str, separator: Str) -> (Str, Str) {
-  (before, after) = text.cut_text(separator)
-  (before.trim(), (after else "").trim())
+  at = text.lower_ascii().find_bytes(separator) else return (text.trim(), "")
+  (text[..at].trim(), text[at + separator.size..].trim())
 }
 
 fn Draft.add_heading(edit self, line: Int, content: Str) {

@@ -50,15 +50,16 @@ pub fn Names.read(self, text: Str) -> Usage? {
 const longest_ask = 5
 
 fn parse_ask(text: Str) -> Ask? {
-  match text.lower_ascii() {
+  lower = text.lower_ascii()
+  match lower {
     "" => return :all
     "held" => return :held
     "rest of" => return :rest
     else => {}
   }
 
-  quantity = text.strip_suffix(" of") else return :measured(try amount.parse_measure(text))
-  measure = try amount.parse_measure(quantity)
+  quantity = lower.strip_suffix(" of") else return :measured(try amount.parse_measure(text))
+  measure = try amount.parse_measure(text[..quantity.size])  // A unit's case counts.
 
   // "1 of eggs" means one egg, and not all of them.
   is_share = measure.unit.is_empty() and measure.number.top < measure.number.bottom
