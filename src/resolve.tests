@@ -67,6 +67,12 @@ test "refuses shares that are too fine to work out, wherever that turns up" {
     == "{line}: the parts of 'oil' have too many digits to work out exactly"
 }
 
+test "a long decimal is divided if its parts can be written" {
+  expect outcome("oil: 1.3333333333 l", ["a = 1 l oil: x", "b = a + rest of oil: x"])
+    == "1 l; 1 a + 3333333333/10000000000 l"
+  expect outcome("oil: 0.6666666667 l", ["a = 0.6666666667 l oil: x"]) == "6666666667/10000000000 l"
+}
+
 test "a plain name takes all that isn't held back" {
   made = "a = oil: x\nhold back 1/4"
   expect outcome("oil", [made, "b = a: x"]) == "; ¾ a"
