@@ -1,4 +1,5 @@
 type Small = Int where 1 <= it <= 400
+type Factor = Int where 1 <= it <= 3_000_000_000  // Any two of these multiply to an Int.
 
 test "reads numbers as cooks write them" {
   expect parse("3") == Fraction(3, 1)
@@ -35,4 +36,17 @@ test "multiplies and divides, and gives up rather than round" {
   expect Fraction(3, 2).times(Fraction(1, 3)) == Fraction(1, 2)
   expect Fraction(50, 1).over(Fraction(250, 1)) == Fraction(1, 5)
   expect Fraction(Int.max_value(), 1).times(Fraction(2, 1)) is none
+}
+
+test "an answer that fits is found, however much cancels on the way" (
+  a: Factor,
+  b: Factor,
+  c: Factor,
+  d: Factor,
+  common: Factor,
+  other: Factor,
+) {
+  (first, second) = (Fraction(a * common, b * other), Fraction(c * other, d * common))
+  product = Fraction(a * c, b * d)
+  expect first.times(second) == product and product.over(second) == first
 }
