@@ -38,7 +38,10 @@ pub fn Fraction.times(self, other: Fraction) -> Fraction? {
     product.top * (@bottom * other.bottom) == (@top * other.top) * product.bottom
   }
 
-  Fraction(try @top.checked_mul(other.top), try @bottom.checked_mul(other.bottom))
+  // Cancelling first keeps the products no larger than the answer's own numbers.
+  left = Fraction(@top, other.bottom)
+  right = Fraction(other.top, @bottom)
+  Fraction(try left.top.checked_mul(right.top), try left.bottom.checked_mul(right.bottom))
 }
 
 // Returns none if the answer needs more than 64 bits. It's never rounded.
