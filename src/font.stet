@@ -30,7 +30,7 @@ const bold_widths = [
   278, 889, 611, 611, 611, 611, 389, 556, 333, 611, 556, 778, 556, 556, 500, 389, 280, 389, 584,
 ]
 
-// Returns thousandths of a pixel. An accented letter counts as its plain one.
+// Returns thousandths of a pixel. An accented letter counts as its plain one and its accents.
 pub fn Style.width(self, text: Str) -> Int {
   var total = 0
   for c in unicode.nfd(text).chars { total += char_width(c, @is_bold) }
@@ -45,6 +45,8 @@ fn char_width(c: Char, is_bold: Bool) -> Int {
     '°' => 400
     '–' | '×' | '“' | '”' | 'ß' | 'ø' | 'ł' | 'ı' => 611
     '¼' | '½' | '¾' | 'α'..='ω' | 'а'..='я' => 880
+    _ if unicode.category(c) is :nonspacing_mark => 150  // An accent can widen its letter, as in ť.
+    _ if unicode.category(c) is :control => 1100         // It may be drawn as U+FFFD.
     else => match unicode.char_width(c) {
       0 => 0
       1 => 1100
