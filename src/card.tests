@@ -58,6 +58,10 @@ test "a short amount wraps if that gives the other rows the room that they need"
   expect heights == [48, 28, 28]
 }
 
+test "an amount wraps if that lets the card fit its width" {
+  expect one_row_card("18 sheets", 190).width == 190
+}
+
 test "a card that's too tall, because its search stopped early, says so" {
   var too_tall = 0
   for seed in 0..40 {
