@@ -5,6 +5,13 @@ import ./resolve
 
 type StepCount = Int where 1 <= it <= 6
 
+fn every_strip(wordings: [Wording]) -> List<Int> {
+  longest_word =
+    wordings.flat_map(panel => panel.cells.map(cell => cell.amount.least_width())).max()
+  narrowest = if longest_word is some(width) and width > 0 { width + padding } else { 0 }
+  List.filled_by(250 - narrowest, at => narrowest + at)  // No random amount is as long as this.
+}
+
 test "no other strip gives a shorter card, and the usual one wins a tie" (
   seed: u32,
   steps: StepCount,
@@ -18,11 +25,8 @@ test "no other strip gives a shorter card, and the usual one wins a tie" (
   arranged = panels.arrange(dish.steps)
   wordings = wording.describe(dish, arranged)
   grids = arranged.map(panel => Grid(panel.rows.size, panel.spans))
-  longest_word =
-    wordings.flat_map(panel => panel.cells.map(cell => cell.amount.least_width())).max()
-  narrowest = if longest_word is some(width) and width > 0 { width + padding } else { 0 }
   var heights = List<Int>(), budget = Budget {}
-  for width in narrowest..250 {  // No random amount is as long as this.
+  for width in every_strip(wordings) {
     tried = Strip(grids, wordings, width)
     if tried.least_width() <= room { heights.push(tried.least_height(room, edit budget)) }
   }
@@ -32,4 +36,21 @@ test "no other strip gives a shorter card, and the usual one wins a tie" (
   if usual.least_height(room, edit budget) == heights.min() {
     expect choose(usual, grids, wordings, room, edit budget).width == usual.width
   }
+}
+
+test "a card is only widened as far as the best strip needs" (
+  seed: u32,
+  steps: StepCount,
+  extra: u8,
+) {
+  dish = resolve.read_recipe(random_recipe(seed, steps).text)
+  wanted = 200 + 2 * Int(extra)  // The title and the headings fit in this.
+  page = card.lay_out(dish, wanted)
+  margins = page.width - page.blocks[0].area.width
+
+  arranged = panels.arrange(dish.steps)
+  wordings = wording.describe(dish, arranged)
+  grids = arranged.map(panel => Grid(panel.rows.size, panel.spans))
+  least = every_strip(wordings).map(width => Strip(grids, wordings, width).least_width()).min()
+  expect page.width == max(wanted, margins + (least else panic("there's a strip")))
 }
