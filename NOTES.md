@@ -18,7 +18,7 @@
 - A step's rows are in the order in which the step names them, and steps are numbered in the chef's order.
 - Shared panels come first, in the order in which they're finished. The dish is last.
 - A step's name is only shown if it heads a panel.
-- Amounts line up in one strip down the card. They wrap at 84 pixels, unless a wider or a narrower strip makes the card shorter. Whether a recipe fits its width is judged at 84.
+- Amounts line up in one strip down the card. They wrap at 84 pixels, unless a wider or a narrower strip makes the card shorter, or a narrower one lets it fit its width.
 - Words such as `steps:`, `of` and `for` may be in capitals.
 - Names ignore case, can't be repeated, and can't have `:`, `+` or `=` in them. So if an ingredient's or a step's line has two colons, the first needs a space after it. A step can't name the same thing twice.
 - An ingredient that no step uses is refused, and so is any step but the last whose result isn't used.

@@ -6,7 +6,7 @@ import ./grid { Grid }
 import ./panels { Panel, Span, Subject, cells_due, cells_for, gone_in }
 import ./passage { Passage, Word }
 import ./recipe { Heading, Input, Recipe, Step }
-import ./strip { Strip, indent_of, leading, line_height, padding }
+import ./strip { indent_of, leading, line_height, padding }
 import ./wording { Content, Role }
 
 const margin = 12
@@ -111,10 +111,9 @@ pub fn lay_out(dish: Recipe, wanted_width: Int, allowance: Budget = Budget {}) -
   }
 
   grids = arranged.map(panel => Grid(panel.rows.size, panel.spans))
-  usual = Strip.usual(grids, wordings)
-  width = max(width, usual.least_width())
+  width = max(width, strip.least_room(grids, wordings))
   var budget = allowance
-  amounts = strip.choose(usual, grids, wordings, width, edit budget)
+  amounts = strip.choose(grids, wordings, width, edit budget)
 
   var card = Card {
     title: dish.heading.title,

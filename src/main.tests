@@ -40,7 +40,7 @@ test "warns if the card can't be as narrow as was asked" with scenarios {
   with_tool(() => {
     expect run_command("tea -w 500").stdout.contains(`viewBox="0 0 500 `)
     expect run_command("tea -w 50 -o card.svg")
-      == refusal(0, "the card is 184 pixels wide, as its words don't fit in 50")
+      == refusal(0, "the card is 170 pixels wide, as its words don't fit in 50")
   })
 }
 

@@ -20,28 +20,22 @@ pub spec fn Strip.is_for(self, grids: [Grid]) -> Bool {
   @tables.size == grids.size and every at, each in @tables { each.grid == grids[at] }
 }
 
-pub fn Strip.usual(grids: [Grid], wordings: [Wording]) -> Strip {
-  claim result.is_for(grids)
-
-  Strip(grids, wordings, width_for(wordings, usual_amount_width))
+// Returns the least room in which the tables fit, which is with the narrowest strip.
+pub fn least_room(grids: [Grid], wordings: [Wording]) -> Int {
+  Strip(grids, wordings, width_for(wordings, 0)).least_width()
 }
 
-// Returns the strip that makes the tables shortest in `room`, in which they fit with `first`.
-pub fn choose(
-  take first: Strip,
-  grids: [Grid],
-  wordings: [Wording],
-  room: Int,
-  edit budget: Budget,
-) -> Strip {
-  claim if first.is_for(grids) { result.is_for(grids) }
+// Returns the strip that makes the tables shortest in `room`, which is at least `least_room`.
+pub fn choose(grids: [Grid], wordings: [Wording], room: Int, edit budget: Budget) -> Strip {
+  claim result.is_for(grids)
 
   amounts = count_amounts(wordings)
-  usual = first.width
+  usual = width_for(wordings, usual_amount_width)
   narrowest = width_for(wordings, 0)
-  var best = first
+  var best = Strip(grids, wordings, usual)
+  if best.least_width() > room { best = Strip(grids, wordings, narrowest) }
   var height = best.least_height(room, edit budget)
-  others = useful_widths(amounts).filter(width => width >= narrowest and width != usual)
+  others = useful_widths(amounts).filter(width => width >= narrowest and width != best.width)
   for width in others {
     // Of two strips that are equally good, the one that's nearer to the usual wins.
     to_beat = if (width - usual).abs() < (best.width - usual).abs() { height + 1 } else { height }
@@ -69,7 +63,7 @@ fn Strip.new(grids: [Grid], wordings: [Wording], width: Int) -> Strip {
   Strip { width, tables }
 }
 
-pub fn Strip.least_width(self) -> Int { @tables.map(each => each.least_width()).max() else 0 }
+fn Strip.least_width(self) -> Int { @tables.map(each => each.least_width()).max() else 0 }
 
 fn Strip.least_height(self, room: Int, edit budget: Budget) -> Int {
   var height = 0

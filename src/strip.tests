@@ -32,9 +32,9 @@ test "no other strip gives a shorter card, and the usual one wins a tie" (
   }
 
   expect heights.min() == rows.sum(row => row.area.height)
-  usual = Strip.usual(grids, wordings)
-  if usual.least_height(room, edit budget) == heights.min() {
-    expect choose(usual, grids, wordings, room, edit budget).width == usual.width
+  usual = Strip(grids, wordings, width_for(wordings, usual_amount_width))
+  if usual.least_width() <= room and usual.least_height(room, edit budget) == heights.min() {
+    expect choose(grids, wordings, room, edit budget).width == usual.width
   }
 }
 
