@@ -33,6 +33,11 @@ wordy() {
   }'
 }
 
+# Prints $1 words on one line.
+words() {
+  awk -v n="$1" 'BEGIN { for (i = 1; i <= n; i++) printf "%s ", substr("caramelize", 1 + i * i % 7) }'
+}
+
 expect_count() {
   found=$(grep -c -- "$2" card.svg)
   [ "$found" = "$1" ] || { echo "expected $1 of '$2', but found $found"; exit 1; }
@@ -50,6 +55,9 @@ expect_count 10000 '>1/10000 kg<'
 wordy 1000 | "$PROGRAM" -w 150000 -o card.svg 2> err
 expect_count 1002 '<g>'
 grep -q 'the card may not be the shortest' err
+
+printf 'recipe: Long\ningredients:\nx: 1 g\nsteps:\na = x: %s\n' "$(words 100000)" > long
+timeout 20 "$PROGRAM" long -o card.svg
 
 code=0
 chain 5000 | "$PROGRAM" > out 2> err || code=$?
