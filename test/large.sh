@@ -36,6 +36,7 @@ wordy() {
 # Prints $1 words on one line.
 words() {
   awk -v n="$1" 'BEGIN { for (i = 1; i <= n; i++) printf "%s ", substr("caramelize", 1 + i * i % 7) }'
+  echo
 }
 
 expect_count() {
@@ -56,8 +57,26 @@ wordy 1000 | "$PROGRAM" -w 150000 -o card.svg 2> err
 expect_count 1002 '<g>'
 grep -q 'the card may not be the shortest' err
 
-printf 'recipe: Long\ningredients:\nx: 1 g\nsteps:\na = x: %s\n' "$(words 100000)" > long
-timeout 20 "$PROGRAM" long -o card.svg
+# Long text takes time in proportion to its length, in any of the chef's places or in all of them.
+cat > blanks <<'END'
+recipe: TITLE
+makes: YIELD
+note: FIRST
+ingredients:
+STUFF: AMOUNT, REMARK
+steps:
+SHARED = STUFF: ACTION
+hold back 1/4 for PURPOSE
+base = SHARED: roll
+DISH = base + held SHARED: bake
+END
+words 100000 > text
+places='TITLE YIELD FIRST STUFF AMOUNT REMARK SHARED ACTION PURPOSE DISH'
+for place in $places "$(echo "$places" | tr ' ' '|')"; do
+  awk -v place="$place" 'NR == 1 { text = $0; next } { gsub(place, text "&"); print }' text blanks > long
+  timeout 20 "$PROGRAM" long -o card.svg 2> err || { echo "long text in $place failed"; exit 1; }
+  [ ! -s err ]
+done
 
 code=0
 chain 5000 | "$PROGRAM" > out 2> err || code=$?
