@@ -92,11 +92,11 @@ pub fn Passage.measure(self, width: Int) -> Fit {
 
 pub fn Passage.least_width(self) -> Int { @measure(0).width }
 
-// Lists the ways to set the passage, from the narrowest to the one with the fewest lines.
-pub fn Passage.fits(self) -> List<Fit> {
+// Lists the ways to set the passage, from the narrowest to the one with the fewest lines in `room`.
+// That may take a pass over its words for each pixel of `room`.
+pub fn Passage.fits(self, room: Int) -> List<Fit> {
   least = @least_width()
-  unwrapped = @words.sum(word => word.gap + word.width).ceil_div(1000)
-  var found: List<Fit> = [@measure(unwrapped)]
+  var found: List<Fit> = [@measure(max(room, least))]
   while found.last() is some(last) and last.width > least {
     narrower = @measure(last.width - 1)
     if narrower.line_count == last.line_count { _ = found.pop() }

@@ -39,5 +39,6 @@ test "wrapping keeps every word, and the fits give its lines" (samples: List<Sam
   lines = passage.wrap(width)
   expect lines.flat_map(line => line) == passage.words
   expect lines.all(line => line.sum(word => word.gap + word.width) - line[0].gap <= width * 1000)
-  expect passage.fits().last_where(fit => fit.width <= width)?.line_count == lines.size
+  fits = passage.fits(each(width, width + 100, 1_000_000))
+  expect fits.last_where(fit => fit.width <= width)?.line_count == lines.size
 }

@@ -2,7 +2,7 @@
 // wraps fewer amounts, and a narrower one leaves more room for the words.
 import ./columns { Budget, Shape, Table }
 import ./grid { Grid }
-import ./passage { Passage }
+import ./passage { Fit, Passage }
 import ./wording { Content, Wording }
 
 pub const padding = 8  // This is at each side of a cell's text.
@@ -16,13 +16,20 @@ const usual_amount_width = 84
 // leaves for each panel's cells.
 pub data Strip { width: Int, tables: List<Table> }
 
+// The ways to set the words of each panel's cells. They're the same for every strip.
+type Fits = List<List<List<Fit>>>
+
+fn fits_of(wordings: [Wording], room: Int) -> Fits {
+  wordings.map(panel => panel.cells.map(cell => cell.words.fits(room)))
+}
+
 pub spec fn Strip.is_for(self, grids: [Grid]) -> Bool {
   @tables.size == grids.size and every at, each in @tables { each.grid == grids[at] }
 }
 
 // Returns the least room in which the tables fit, which is with the narrowest strip.
 pub fn least_room(grids: [Grid], wordings: [Wording]) -> Int {
-  Strip(grids, wordings, width_for(wordings, 0)).least_width()
+  Strip(grids, wordings, fits_of(wordings, 0), width_for(wordings, 0)).least_width()
 }
 
 // Returns the strip that makes the tables shortest in `room`, which is at least `least_room`.
@@ -30,18 +37,19 @@ pub fn choose(grids: [Grid], wordings: [Wording], room: Int, edit budget: Budget
   claim result.is_for(grids)
 
   amounts = count_amounts(wordings)
+  fits = fits_of(wordings, room)
   usual = width_for(wordings, usual_amount_width)
   narrowest = width_for(wordings, 0)
-  var best = Strip(grids, wordings, usual)
-  if best.least_width() > room { best = Strip(grids, wordings, narrowest) }
+  var best = Strip(grids, wordings, fits, usual)
+  if best.least_width() > room { best = Strip(grids, wordings, fits, narrowest) }
   var height = best.least_height(room, edit budget)
-  others = useful_widths(amounts).filter(width => width >= narrowest and width != best.width)
+  others = useful_widths(amounts, room).filter(width => width >= narrowest and width != best.width)
   for width in others {
     // Of two strips that are equally good, the one that's nearer to the usual wins.
     to_beat = if (width - usual).abs() < (best.width - usual).abs() { height + 1 } else { height }
     if height_of_amounts(amounts, width) >= to_beat { continue }
     if not budget.spend(work_per_cell * grids.sum(each => each.cells.size)) { break }
-    tried = Strip(grids, wordings, width)
+    tried = Strip(grids, wordings, fits, width)
     if tried.least_width() > room { break }
     tried_height = tried.least_height(room, edit budget)
     if tried_height < to_beat { (best, height) = (tried, tried_height) }
@@ -53,13 +61,17 @@ pub fn choose(grids: [Grid], wordings: [Wording], room: Int, edit budget: Budget
 // Working out a cell's shapes takes about as long as measuring this many cells in a search.
 const work_per_cell = 30
 
-fn Strip.new(grids: [Grid], wordings: [Wording], width: Int) -> Strip {
+fn Strip.new(grids: [Grid], wordings: [Wording], fits: Fits, width: Int) -> Strip {
   claim result.is_for(grids)
 
-  tables = List.filled_by(
-    grids.size,
-    at => Table(grids[at], wordings[at].cells.map(cell => shapes_of(cell, width))),
-  )
+  tables = List.filled_by(grids.size, at => {
+    cells = wordings[at].cells
+    Table(
+      grids[at],
+      List.filled_by(cells.size, cell => shapes_of(cells[cell], fits[at][cell], width)),
+    )
+  })
+
   Strip { width, tables }
 }
 
@@ -80,9 +92,9 @@ pub fn indent_of(cell: Content, strip_width: Int) -> Int {
   }
 }
 
-fn shapes_of(cell: Content, strip_width: Int) -> List<Shape> {
+fn shapes_of(cell: Content, fits: [Fit], strip_width: Int) -> List<Shape> {
   amount_lines = cell.amount.measure(strip_width - padding).line_count
-  cell.words.fits().map(fit => Shape {
+  fits.map(fit => Shape {
     width: indent_of(cell, strip_width) + fit.width + 2 * padding,
     height: height_of(max(fit.line_count, amount_lines)),
   })
@@ -109,10 +121,10 @@ fn width_for(wordings: [Wording], limit: Int) -> Int {
 }
 
 // A strip is only worth trying if some amount just fits it. The narrowest is first.
-fn useful_widths(amounts: Map<Passage, Int>) -> List<Int> {
+fn useful_widths(amounts: Map<Passage, Int>, room: Int) -> List<Int> {
   var widths = Set<Int>()
   for amount, _ in amounts {
-    for fit in amount.fits() { widths.add(fit.width + padding) }
+    for fit in amount.fits(room) { widths.add(fit.width + padding) }
   }
 
   widths.keys().sorted()

@@ -12,6 +12,11 @@ fn every_strip(wordings: [Wording]) -> List<Int> {
   List.filled_by(250 - narrowest, at => narrowest + at)  // No random amount is as long as this.
 }
 
+// Unlike the program's strips, this has the shapes that are wider than the card too.
+fn any_strip(grids: [Grid], wordings: [Wording], width: Int) -> Strip {
+  Strip(grids, wordings, fits_of(wordings, 1_000_000), width)
+}
+
 test "no other strip gives a shorter card, and the usual one wins a tie" (
   seed: u32,
   steps: StepCount,
@@ -27,12 +32,12 @@ test "no other strip gives a shorter card, and the usual one wins a tie" (
   grids = arranged.map(panel => Grid(panel.rows.size, panel.spans))
   var heights = List<Int>(), budget = Budget {}
   for width in every_strip(wordings) {
-    tried = Strip(grids, wordings, width)
+    tried = any_strip(grids, wordings, width)
     if tried.least_width() <= room { heights.push(tried.least_height(room, edit budget)) }
   }
 
   expect heights.min() == rows.sum(row => row.area.height)
-  usual = Strip(grids, wordings, width_for(wordings, usual_amount_width))
+  usual = any_strip(grids, wordings, width_for(wordings, usual_amount_width))
   if usual.least_width() <= room and usual.least_height(room, edit budget) == heights.min() {
     expect choose(grids, wordings, room, edit budget).width == usual.width
   }
@@ -51,6 +56,6 @@ test "a card is only widened as far as the best strip needs" (
   arranged = panels.arrange(dish.steps)
   wordings = wording.describe(dish, arranged)
   grids = arranged.map(panel => Grid(panel.rows.size, panel.spans))
-  least = every_strip(wordings).map(width => Strip(grids, wordings, width).least_width()).min()
+  least = every_strip(wordings).map(width => any_strip(grids, wordings, width).least_width()).min()
   expect page.width == max(wanted, margins + (least else panic("there's a strip")))
 }
