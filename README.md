@@ -53,7 +53,7 @@ Everything has to be used up exactly, or there's no card. With `25 g butter` in 
 - **Spans.** The rows that are level with a step's box on the card are exactly those that have gone into it, in order, and each lies wholly beside it. A shared preparation counts as one row.
 - **Ingredients add back.** Each ingredient is used, and a measured one's portions add up to its stated amount, exactly and in the same unit. The portions of an amount in words name shares that add up to one.
 - **Preparations add back.** The shares that steps take of a preparation come to one batch with its held part, whether one step takes that part or it's set aside.
-- **Parts are as asked.** The part that's worked out for `1/3 of sugar` or `30 g butter` is just that share or that amount.
+- **Parts are as asked.** The part that's worked out for `1/3 of sugar` or `30 g butter` is just that share, or that amount in a matching unit. Which units match, such as cup and cups, is only tested.
 - **Made once.** Each step has just one box on the card, and so does each portion and each use of a shared preparation. A preparation that's used in two places has its own panel, which ends in the cell that makes it.
 - **Numbers.** The text for an amount or a share, such as 1½, 2 5/12 or 0.35, reads as exactly the fraction that was worked out.
 - **Room.** No box covers another, and wrapping a text keeps all of its words in order.

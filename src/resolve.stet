@@ -231,7 +231,10 @@ fn add_name(edit names: Names, line: Int, name: Str, source: Source) {
 spec fn is_as_asked(input: Input, ask: Ask) -> Bool {
   input.is_held() == (ask is :held) and match ask {
     :share(share) => input.share().equals(share.value())
-    :measured(wanted) => input.number().equals(wanted.number.value())
+    :measured(wanted) => input is :portion(portion)
+      and portion.amount is :measured(part)
+      and part.has_unit(wanted.unit)
+      and input.number().equals(wanted.number.value())
     :all | :held | :rest => true
   }
 }
@@ -301,6 +304,7 @@ fn divide_ingredient(at: Size, listed: ListedIngredient, takers: [Taker]) -> Lis
 fn share_of_ingredient(name: Str, total: Amount, taker: Taker) -> Fraction? {
   claim if succeeds and taker.ask is :measured(wanted) {
     total is :measured(all)
+      and all.has_unit(wanted.unit)
       and result is some(share)
       and wanted.number.value().equals(all.number.value().times(share.value()))
   }
