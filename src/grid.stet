@@ -140,7 +140,7 @@ fn add_parent(edit cells: List<Cell>, span: Span, children: [Int]) {
     and last.end_row == span.end_row
 
   index = cells.size
-  column = children.map(child => cells[child].end_column).max() else 0
+  column = children.map(child => cells[child].end_column).max() else panic("a span has some rows")
   for done, child in children {
     invariant cells.size == index and every at, cell in old cells {
       cells[at]

@@ -75,7 +75,9 @@ fn Strip.new(grids: [Grid], wordings: [Wording], fits: Fits, width: Int) -> Stri
   Strip { width, tables }
 }
 
-fn Strip.least_width(self) -> Int { @tables.map(each => each.least_width()).max() else 0 }
+fn Strip.least_width(self) -> Int {
+  @tables.map(each => each.least_width()).max() else panic("a card has a panel")
+}
 
 fn Strip.least_height(self, room: Int, edit budget: Budget) -> Int {
   var height = 0
