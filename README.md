@@ -10,7 +10,7 @@
     tmp/prepcard examples/lasagne.recipe -o examples/lasagne.svg
     tmp/prepcard --width 600 < examples/benedict.recipe > tmp/benedict.svg
 
-A card is 800 pixels wide unless you say otherwise. You get a warning if it has to be wider, or if it's so huge that the search for the shortest card stopped early. The exit code is 1 for a mistake in the recipe, 2 for a wrong option or a file that can't be read, and 3 if the card can't be written.
+A card is 800 pixels wide unless you say otherwise. You get a warning if it has to be wider, or if it has so many steps that the search for the shortest card stopped early. The exit code is 1 for a mistake in the recipe, 2 for a wrong option, a file that can't be read or a card that would overwrite its recipe, and 3 if the card can't be written.
 
 ## Writing a recipe
 
@@ -51,7 +51,7 @@ Everything has to be used up exactly, or there's no card. With `25 g butter` in 
 
 **Proved, for every recipe that's accepted**
 - **Spans.** The rows that are level with a step's box on the card are exactly those that have gone into it, in order, and each lies wholly beside it. A shared preparation counts as one row.
-- **Ingredients add back.** Each ingredient is used, and a measured one's portions add up to its stated amount, exactly and in the same unit. The portions of an amount in words name shares that add up to one.
+- **Ingredients add back.** Each ingredient is used, and a measured one's portions add up to its stated amount, exactly and in the same unit. The portions of an amount in words name shares that add up to one. A quantity in a note isn't counted.
 - **Preparations add back.** The shares that steps take of a preparation come to one batch with its held part, whether one step takes that part or it's set aside.
 - **Parts are as asked.** The part that's worked out for `1/3 of sugar` or `30 g butter` is just that share, or that amount in a matching unit. Which units match, such as cup and cups, is only tested.
 - **Made once.** Each step has just one box on the card, and so does each portion and each use of a shared preparation. A preparation that's used in two places has its own panel, which ends in the cell that makes it.
@@ -67,5 +67,6 @@ The proofs begin with the recipe as it was read, and end with a list of boxes, e
 - Reading the recipe's lines, names and numbers, accepting every recipe that adds up, and naming the line to mend in one that doesn't.
 - That each part goes to the step that asked for it, and not to another step that uses the same thing.
 - Putting the right text in each box, the panels' headings, and writing the SVG. Tests draw random recipes with every kind of amount and share, and read the spans, amounts and panels back from the SVG.
-- That text stays in its box, and that boxes stay on the card. That assumes Helvetica, Arial or Liberation Sans, and the widths of characters outside ASCII are estimates.
-- That the card is no taller than it has to be, by trying all the widths of the columns on small tables, and of the strip of amounts on random recipes. The exception is a card that comes with the warning above, which no recipe of up to 100 steps got in trials.
+- That text stays in its box, and that boxes stay on the card. That assumes Helvetica, Arial or Liberation Sans, and the widths of characters outside ASCII are estimates. Those of accented Latin letters are tested against a browser's.
+- That no other widths make the card shorter, by trying all the widths of the columns on small tables, and of the strip of amounts on random recipes. The exception is a card that comes with the warning above. In trials on cards of 1,280 and 1,920 pixels, a few wordy recipes of 30 steps got it, and none of 25.
+- That the card is only wider than was asked if no strip of amounts lets it fit.
