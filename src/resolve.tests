@@ -40,6 +40,11 @@ test "any number of steps may season to taste" {
     == "5: 'salt' has no amount to divide; use just its name"
 }
 
+test "eggs that are listed without a colon aren't given in full to two steps" {
+  expect outcome("2 eggs", ["a = 2 eggs: x", "b = a + 2 eggs: x"])
+    == "3: each step would get all of '2 eggs'; put its amount, or 'as needed', after a colon"
+}
+
 test "refuses an ingredient that doesn't add up" {
   expect outcome("oil: 100 ml", ["a = 33 ml oil: x", "b = a + 2/3 of oil: x"])
     == "3: no step uses the last ⅓ ml of 'oil'"
