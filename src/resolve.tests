@@ -45,6 +45,31 @@ test "eggs that are listed without a colon aren't given in full to two steps" {
     == "3: each step would get all of '2 eggs'; put its amount, or 'as needed', after a colon"
 }
 
+test "however a quantity is listed, one step may take all of it, and two may not" {
+  quantity = each("2", "200 g", "1/2 cup", "½ cup", "0.5 l", "2-3", "２")
+  line = each(
+    "oil: {quantity}",
+    "{quantity} oil",
+    "{quantity} oil:",
+    "oil {quantity}",
+    "oil, {quantity}",
+    "oil ({quantity})",
+    "oil：{quantity}",
+  )
+  (name, _) = line.cut(':')
+  expect read_recipe(recipe_text(line, ["a = {name}: x"])).ingredients[0].name == name
+  expect read_recipe(recipe_text(line, ["a = {name}: x", "b = a + {name}: x"])) fails Mistake {
+    line: some(3),
+    ..,
+  }
+}
+
+test "a name with a number in it may still be used as needed" {
+  expect outcome("00 flour: as needed", ["a = 00 flour: x", "b = a + 00 flour: x"])
+    == "as needed; 1 a + as needed"
+  expect outcome("T55 flour", ["a = T55 flour: x", "b = a + T55 flour: x"]) == "; 1 a + "
+}
+
 test "refuses an ingredient that doesn't add up" {
   expect outcome("oil: 100 ml", ["a = 33 ml oil: x", "b = a + 2/3 of oil: x"])
     == "3: no step uses the last ⅓ ml of 'oil'"
