@@ -63,6 +63,17 @@ fn is_unit(text: Str) -> Bool {
 
 fn is_numeral(c: Char) -> Bool { unicode.category(c).label.starts_with("N") }
 
+// Says whether `text` may state a quantity. Digits that end a word, as in "T55 flour", don't.
+pub fn has_number(text: Str) -> Bool {
+  var previous = ' '
+  for c in text.chars {
+    if is_numeral(c) and previous is not 'a'..='z' | 'A'..='Z' | '0'..='9' { return true }
+    previous = c
+  }
+
+  false
+}
+
 fn forms_of(unit: Str) -> (Text, Text)? {
   lower = unit.lower_ascii()
   try counted_units.first_where(((singular, plural)) => lower == singular or lower == plural)

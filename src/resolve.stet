@@ -261,6 +261,14 @@ fn divide_ingredient(at: Size, listed: ListedIngredient, takers: [Taker]) -> Lis
       }
     }
 
+    // A line such as "2 eggs" has no colon, so its quantity was read as part of its name.
+    if takers.size > 1 and total == :open("") and amount.has_number(name) {
+      fail Mistake {
+        line: listed.line,
+        message: "each step would get all of '{name}'; put its amount, or 'as needed', after a colon",
+      }
+    }
+
     return takers.map(_ => Input.portion(Portion {
       ingredient: at,
       share: fraction.one,
