@@ -28,6 +28,7 @@ test "no sums are done on an amount that isn't one number and a unit" {
     "1 cup + ½",
     "1 and a half",
     "1 and half",
+    "1 cup+splash",
     "1,5 kg",
     "a pinch",
     "0 g",
