@@ -46,6 +46,14 @@ test "an amount that's joined to a second one is only divided by naming the shar
   expect part_of(text, 1, 2) == "½ of {text}"
 }
 
+test "a joining word counts whatever sign is beside it, and a joining sign needs none" {
+  sign = Char(u8(each(32..127)))
+  if sign is 'a'..='z' | 'A'..='Z' { return }
+  joint = each("{sign}plus ", " or{sign}", "{sign}and{sign}", "+", "&")
+  text = "1 cup{joint}more"
+  expect part_of(text, 1, 2) == "½ of {text}"
+}
+
 test "a unit may begin or end like a joining word" {
   unit = each("oranges", "tomatoes", "large sandwiches", "fl-oz")
   expect part_of("4 {unit}", 1, 2) == "2 {unit}"
