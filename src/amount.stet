@@ -51,14 +51,17 @@ pub fn parse_measure(text: Str) -> Measure? {
   Measure { number: try fraction.parse(number.trim()), unit, is_decimal: number.has('.') }
 }
 
-const joining_words: List<Text> = ["and", "or", "to", "plus", "&", "+"]
+const joining_words: List<Text> = ["and", "or", "to", "plus"]
+const joining_signs = ascii_set("&+")
+const non_letters = ascii_set_where(c => c is not 'a'..='z' | 'A'..='Z')
 
 // A unit has at most two words, and no sign of a second amount. Otherwise half of "1 lb 4 oz" would
 // be "½ lb 4 oz", and half of "1 or two" would be "½ or two".
 fn is_unit(text: Str) -> Bool {
   text.words().count() <= 2
     and not text.chars.any(is_numeral)
-    and not text.lower_ascii().split_in(ascii_set(" -")).any(word => joining_words.has(word))
+    and text.find_in(joining_signs) is none
+    and not text.lower_ascii().split_in(non_letters).any(word => joining_words.has(word))
 }
 
 fn is_numeral(c: Char) -> Bool { unicode.category(c).label.starts_with("N") }
