@@ -7,6 +7,7 @@
 - **How long may the search for the shortest card take?** No quick way is known to find the best widths for every table, so rule 6 could take hours on a huge one. Here a search stops after a fixed amount of work, which 30 wordy steps can use up, and a card that may break the rule comes with a warning. A higher limit would warn less often, and take longer.
 - **May a step move right to make the card shorter?** Here each step begins in the first column that it can, and rule 6 is only kept among the widths of those columns. So a long ingredient on a short branch may wrap beside a step that has room to spare. Moving the step would save that line, but steps would line up less.
 - **How is a size told from an amount?** Here it isn't. Half of `9 inch round` is "4½ inch round", and half of `1 lb, 4 oz` is "½ lb (of 1 lb, 4 oz)", since what follows a comma is a note. `a 9 inch round` and `1 lb 4 oz` work. The alternative is to do sums only on a list of known units, and on no amount whose note has a number.
+- **Is the note on an ingredient with no total for each step, or for all of them?** Here `oil: as needed, about 200 ml` has that note in every row that uses it, so a cook may pour 200 ml twice. It can't be told from a note such as `at 180 °C`, which each row needs. The alternative is to refuse a number in such a note when two steps use the ingredient.
 - **Should a part be written as the step wrote it?** Here the ingredient's line decides, so `0.35 kg` of `1 kg` is shown as 7/20 kg, and `453.59237 g` as 453 59237/100000 g. Those are exact, but decimals would be easier to weigh.
 
 ## Rules that must always hold

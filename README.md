@@ -51,7 +51,7 @@ Everything has to be used up exactly, or there's no card. With `25 g butter` in 
 
 **Proved, for every recipe that's accepted**
 - **Spans.** The rows that are level with a step's box on the card are exactly those that have gone into it, in order, and each lies wholly beside it. A shared preparation counts as one row.
-- **Ingredients add back.** Each ingredient is used, and a measured one's portions add up to its stated amount, exactly and in the same unit. The portions of an amount in words name shares that add up to one. A quantity in a note isn't counted.
+- **Ingredients add back.** Each ingredient is used, and a measured one's portions add up to its stated amount, exactly and in the same unit. The portions of an amount in words name shares that add up to one. A quantity in a note or a name isn't counted, and an ingredient with no amount, or with `to taste` or `as needed`, has no total to add back to.
 - **Preparations add back.** The shares that steps take of a preparation come to one batch with its held part, whether one step takes that part or it's set aside.
 - **Parts are as asked.** The part that's worked out for `1/3 of sugar` or `30 g butter` is just that share, or that amount in a matching unit. Which units match, such as cup and cups, is only tested.
 - **Made once.** Each step has just one box on the card, and so does each portion and each use of a shared preparation. A preparation that's used in two places has its own panel, which ends in the cell that makes it.
@@ -65,6 +65,7 @@ The proofs begin with the recipe as it was read, and end with a list of boxes, e
 
 **Only tested**
 - Reading the recipe's lines, names and numbers, accepting every recipe that adds up, and naming the line to mend in one that doesn't.
+- Telling a unit from a second amount, as in `1 cup plus more`, and refusing to give a line such as `2 eggs` to two steps.
 - That each part goes to the step that asked for it, and not to another step that uses the same thing.
 - Putting the right text in each box, the panels' headings, and writing the SVG. Tests draw random recipes with every kind of amount and share, and read the spans, amounts and panels back from the SVG.
 - That text stays in its box, and that boxes stay on the card. That assumes Helvetica, Arial or Liberation Sans, and the widths of characters outside ASCII are estimates. Those of accented Latin letters are tested against a browser's.
