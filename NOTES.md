@@ -1,13 +1,7 @@
 # Notes
 
 ## Open questions about the spec
-- **Is a part that's held back a second "place"?** Here it is only if a later step uses it. Then the preparation gets its own panel. If no step does, the part is set aside, and the step's cell says so.
-- **What does a cell span when a shared preparation has gone into it?** Here, one row that names the preparation and the share taken. Its own ingredients are in its own panel, so that nobody weighs them twice.
-- **How wide is the space beside the order screen?** The spec doesn't say, so `--width` sets it. A recipe that can't fit gets a wider card and a warning, since a cut word or smaller type would be harder to read.
-- **How long may the search for the shortest card take?** No quick way is known to find the best widths for every table, so rule 6 could take hours on a huge one. Here a search stops after a fixed amount of work, which 30 wordy steps can use up, and a card that may break the rule comes with a warning. A higher limit would warn less often, and take longer.
-- **May a step move right to make the card shorter?** Here each step begins in the first column that it can, and rule 6 is only kept among the widths of those columns. So a long ingredient on a short branch may wrap beside a step that has room to spare. Moving the step would save that line, but steps would line up less.
 - **How is a size told from an amount?** Here it isn't. Half of `9 inch round` is "4½ inch round", and half of `1 lb, 4 oz` is "½ lb (of 1 lb, 4 oz)", since what follows a comma is a note. `a 9 inch round` and `1 lb 4 oz` work. The alternative is to do sums only on a list of known units, and on no amount whose note has a number.
-- **Is the note on an ingredient with no total for each step, or for all of them?** Here `oil: as needed, about 200 ml` has that note in every row that uses it, so a cook may pour 200 ml twice. It can't be told from a note such as `at 180 °C`, which each row needs. The alternative is to refuse a number in such a note when two steps use the ingredient.
 - **Should a part be written as the step wrote it?** Here the ingredient's line decides, so `0.35 kg` of `1 kg` is shown as 7/20 kg, and `453.59237 g` as 453 59237/100000 g. Those are exact, but decimals would be easier to weigh.
 
 ## Rules that must always hold
@@ -16,12 +10,17 @@
 3. A preparation that's used in two places has its own panel, and is made only once.
 4. Nothing that the chef listed is missing from the card. A recipe that doesn't add up is refused, with the line to mend.
 5. Every word is inside its own cell, and no cell covers another.
-6. The card is no taller than it has to be at its width.
+6. No other widths of its columns make the card shorter at its width, unless it comes with a warning that the search stopped early.
 
 ## Other rules that a user would notice
 - A step's rows are in the order in which the step names them, and steps are numbered in the chef's order.
+- A step begins in the first column that it can, even if moving it right would make the card shorter.
+- A held part is a second place only if a later step uses it. Otherwise it's set aside, and the step's cell says so.
+- A shared preparation is one row where it's used, which names it and the share taken. Its ingredients are only in its own panel.
 - Shared panels come first, in the order in which they're finished. The dish is last.
 - A step's name is only shown if it heads a panel.
+- A card that can't fit `--width` is wider, with a warning. Words are never cut or set smaller.
+- The search for the shortest card stops after a fixed amount of work, with a warning.
 - Amounts line up in one strip down the card. They wrap at 84 pixels, unless a wider or a narrower strip makes the card shorter, or a narrower one lets it fit its width.
 - Words such as `steps:`, `of` and `for` may be in capitals.
 - Names ignore case, can't be repeated, and can't have `:`, `+` or `=` in them. So if an ingredient's or a step's line has two colons, the first needs a space after it. A step can't name the same thing twice.

@@ -35,6 +35,8 @@ A card is 800 pixels wide unless you say otherwise. You get a warning if it has 
 
 An ingredient is `name: amount, note`. A step is `name = this + that: what to do`. It can use ingredients and earlier steps, and the last step makes the dish. `makes:`, `note:` and the indents are optional.
 
+The note on a `to taste` or `as needed` ingredient is shown in each of its rows. So `oil: as needed, about 200 ml` says "about 200 ml" beside every step that uses it.
+
 | A step can take | Which means |
 |-|-|
 | `flour`, `crumbs` | All of it, apart from what was held back |
