@@ -41,8 +41,16 @@ test "any number of steps may season to taste" {
 }
 
 test "eggs that are listed without a colon aren't given in full to two steps" {
-  expect outcome("2 eggs", ["a = 2 eggs: x", "b = a + 2 eggs: x"])
-    == "3: each step would get all of '2 eggs'; put its amount, or 'as needed', after a colon"
+  eggs = each("2 eggs", "two eggs", "eggs x2")
+  expect outcome(eggs, ["a = {eggs}: x", "b = a + {eggs}: x"])
+    == "3: each step would get all of '{eggs}'; put its amount, or 'as needed', after a colon"
+}
+
+test "oil whose quantity is only in its note isn't given in full to two steps" {
+  expect outcome("potatoes: 2 kg\noil: , 200 ml", [
+    "blanched = potatoes + oil: fry gently",
+    "chips = blanched + oil: fry hard",
+  ]) == "4: each step would get all of 'oil'; put its amount, or 'as needed', after a colon"
 }
 
 test "however a quantity is listed, one step may take all of it, and two may not" {

@@ -47,6 +47,19 @@ test "a quantity in a note isn't given again with each part" {
     == ["¼ cup|sugar (of 1 cup, 200 g)", "¾ cup|sugar (of 1 cup, 200 g)"]
 }
 
+test "the note on an ingredient that's used as needed is in each of its rows" {
+  expect said("""
+    recipe: Omelette
+    ingredients:
+    two eggs
+    butter: as needed, about 20 g
+    steps:
+    beaten = two eggs + butter: beat
+    omelette = beaten + butter: fry
+    """)[0][1..4]
+    == ["|two eggs", "as needed|butter, about 20 g", "as needed|butter, about 20 g"]
+}
+
 test "a shared panel says where it goes, and its rows say where they're from" {
   expect said("""
     recipe: Test
