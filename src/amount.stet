@@ -111,6 +111,11 @@ pub fn Amount.text(self) -> Text {
   }
 }
 
+// Says that the chef has marked this as something that several steps may each have all of.
+pub spec fn Amount.may_be_repeated(self) -> Bool {
+  self is :open(words) and (words.lower_ascii() == "to taste" or words.lower_ascii() == "as needed")
+}
+
 // Says that this is exactly that share of `all`. A part of an amount in words names its share.
 pub spec fn Amount.is_part_of(self, all: Amount, share: Fraction) -> Bool {
   match all {

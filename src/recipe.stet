@@ -29,7 +29,8 @@ pub type Recipe {
   pub readonly steps: List<Step>,
 }
   claim is_in_order(@steps)
-  // Each ingredient's portions add back to its stated amount.
+  // Each ingredient's portions add back to its stated amount. Unless that's "to taste" or
+  // "as needed", their shares come to one, so two steps can't both have all of it.
   claim ingredients_add_up(@ingredients, @steps)
   // Each preparation's shares come to one batch, with the part that's held back.
   claim preparations_add_up(@steps)
@@ -102,7 +103,7 @@ pub spec fn adds_back(taken: [Input], stated: Amount) -> Bool {
     and (every input in taken {
       input is :portion(portion) and portion.amount.is_part_of(stated, portion.share)
     })
-    and (stated is :open(_) or total(taken.map(input => input.share())).is_one())
+    and (stated.may_be_repeated() or total(taken.map(input => input.share())).is_one())
     and if stated is :measured(all) {
       total(taken.map(input => input.number())).equals(all.number.value())
     } else {

@@ -54,7 +54,8 @@ test "oil whose quantity is only in its note isn't given in full to two steps" {
 }
 
 test "however a quantity is listed, one step may take all of it, and two may not" {
-  quantity = each("2", "200 g", "1/2 cup", "½ cup", "0.5 l", "2-3", "２")
+  quantity =
+    each("2", "200 g", "1/2 cup", "½ cup", "0.5 l", "2-3", "２", "two", "x2", "a dozen", "deux")
   line = each(
     "oil: {quantity}",
     "{quantity} oil",
@@ -63,6 +64,7 @@ test "however a quantity is listed, one step may take all of it, and two may not
     "oil, {quantity}",
     "oil ({quantity})",
     "oil：{quantity}",
+    "oil: , {quantity}",
   )
   (name, _) = line.cut(':')
   expect read_recipe(recipe_text(line, ["a = {name}: x"])).ingredients[0].name == name
@@ -70,6 +72,22 @@ test "however a quantity is listed, one step may take all of it, and two may not
     line: some(3),
     ..,
   }
+}
+
+test "only 'to taste' or 'as needed' in the amount's place lets several steps have all of it" {
+  name = each("salt", "T55 flour", "two eggs", "salt to taste", "oil, as needed")
+  note = each("", ", fine", ", 200 ml", ", to taste", ", as needed")
+  steps: List<Str> = ["a = {name}: x", "b = a + {name}: x", "c = b + {name}: x"]
+  count = each(1..=3)
+  mark = each("to taste", "as needed", "To Taste", "AS NEEDED")
+  expect outcome("{name}: {mark}{note}", steps[..count]).count(mark) == count
+  unmarked = if note.is_empty() { name + each("", ":") } else { "{name}: {note}" }
+  expect outcome(unmarked, steps[..count])
+    == if count == 1 {
+      ""
+    } else {
+      "3: each step would get all of '{name}'; put its amount, or 'as needed', after a colon"
+    }
 }
 
 test "a name with a number in it may still be used as needed" {
