@@ -11,6 +11,7 @@
 4. Nothing that the chef listed is missing from the card. A recipe that doesn't add up is refused, with the line to mend.
 5. Every word is inside its own cell, and no cell covers another.
 6. No other widths of its columns make the card shorter at its width, unless it comes with a warning that the search stopped early.
+7. Only an ingredient marked `to taste` or `as needed` goes whole into more than one step.
 
 ## Other rules that a user would notice
 - A step's rows are in the order in which the step names them, and steps are numbered in the chef's order.
@@ -29,7 +30,7 @@
 - Units are never converted, and their case counts. Common words such as cup and cups match each other.
 - A part of a decimal amount is shown as a decimal if four places are exact, and otherwise as a fraction. Nothing is rounded.
 - An amount that isn't one number and a unit, such as `2-3 cloves`, `1 or two` or `1,5 kg`, is shown as written. It can only be divided by shares, as in "½ of 2-3 cloves".
-- An ingredient with no amount, or with `to taste` or `as needed`, can go into any number of steps, and can't be divided. But one with no amount and a number in its name, such as `2 eggs`, can only go into one step. Digits that end a word, as in `T55 flour`, don't count.
+- An ingredient with no amount goes into one step only, whatever its name or its note says. One with `to taste` or `as needed` in the amount's place goes into any number. Neither can be divided.
 - An ingredient's note is about all of it, so a part's row gives the note with the stated amount, as in "¼ cup sugar (of 1 cup, 200 g)". No sums are done on a note.
 - A preparation has no stated amount, so it's divided and held back by shares only. A step holds back one part, and one later step may take it.
 - `1/2 of lemons` is half of all the lemons, and `1/2 lemons` is half of one. From 1 up, both are counts.

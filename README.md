@@ -35,7 +35,7 @@ A card is 800 pixels wide unless you say otherwise. You get a warning if it has 
 
 An ingredient is `name: amount, note`. A step is `name = this + that: what to do`. It can use ingredients and earlier steps, and the last step makes the dish. `makes:`, `note:` and the indents are optional.
 
-The note on a `to taste` or `as needed` ingredient is shown in each of its rows. So `oil: as needed, about 200 ml` says "about 200 ml" beside every step that uses it.
+An ingredient with no amount, such as `salt`, `two eggs` or `oil: , 200 ml`, goes into one step only. With `to taste` or `as needed` as its amount, it goes into any number of steps, and its note is shown in each of its rows. So `oil: as needed, about 200 ml` says "about 200 ml" beside every step that uses it.
 
 | A step can take | Which means |
 |-|-|
@@ -54,6 +54,7 @@ Everything has to be used up exactly, or there's no card. With `25 g butter` in 
 **Proved, for every recipe that's accepted**
 - **Spans.** The rows that are level with a step's box on the card are exactly those that have gone into it, in order, and each lies wholly beside it. A shared preparation counts as one row.
 - **Ingredients add back.** Each ingredient is used, and a measured one's portions add up to its stated amount, exactly and in the same unit. The portions of an amount in words name shares that add up to one. A quantity in a note or a name isn't counted, and an ingredient with no amount, or with `to taste` or `as needed`, has no total to add back to.
+- **Nothing is doubled.** Only an ingredient whose amount is `to taste` or `as needed` goes whole into more than one step.
 - **Preparations add back.** The shares that steps take of a preparation come to one batch with its held part, whether one step takes that part or it's set aside.
 - **Parts are as asked.** The part that's worked out for `1/3 of sugar` or `30 g butter` is just that share, or that amount in a matching unit. Which units match, such as cup and cups, is only tested.
 - **Made once.** Each step has just one box on the card, and so does each portion and each use of a shared preparation. A preparation that's used in two places has its own panel, which ends in the cell that makes it.
@@ -67,7 +68,7 @@ The proofs begin with the recipe as it was read, and end with a list of boxes, e
 
 **Only tested**
 - Reading the recipe's lines, names and numbers, accepting every recipe that adds up, and naming the line to mend in one that doesn't.
-- Telling a unit from a second amount, as in `1 cup plus more`, and refusing to give a line such as `2 eggs` to two steps.
+- Telling a unit from a second amount, as in `1 cup plus more`.
 - That each part goes to the step that asked for it, and not to another step that uses the same thing.
 - Putting the right text in each box, the panels' headings, and writing the SVG. Tests draw random recipes with every kind of amount and share, and read the spans, amounts and panels back from the SVG.
 - That text stays in its box, and that boxes stay on the card. That assumes Helvetica, Arial or Liberation Sans, and the widths of characters outside ASCII are estimates. Those of accented Latin letters are tested against a browser's.

@@ -8,10 +8,13 @@ pub data Measure { number: Fraction, unit: Text, is_decimal: Bool }
 
 pub type Amount =
   | measured(Measure)
-  | worded(Text)  // Such as "2-3 cloves". It's shown as written, and no sums are done on it.
-  | open(Text)    // Such as "to taste". There's no total, so any number of steps may use it.
+  | worded(Text)      // Such as "2-3 cloves". It's shown as written, and no sums are done on it.
+  | open(OpenPhrase)  // There's no total, so any number of steps may use it.
+  | unstated          // The name or the note may hold a quantity, so just one step may use it.
 
-const open_phrases: List<Text> = ["", "to taste", "as needed"]
+pub type OpenPhrase = Text where open_phrases.has(it.lower_ascii())
+
+const open_phrases: List<Text> = ["to taste", "as needed"]
 
 // Units that change with their number. Any other is shown as the chef wrote it.
 const counted_units: List<(Text, Text)> = [
@@ -40,6 +43,7 @@ const counted_units: List<(Text, Text)> = [
 ]
 
 pub fn parse(text: Str) -> Amount {
+  if text.is_empty() { return :unstated }
   if open_phrases.has(text.lower_ascii()) { return :open(text) }
   if parse_measure(text) is some(measure) { :measured(measure) } else { :worded(text) }
 }
@@ -65,17 +69,6 @@ fn is_unit(text: Str) -> Bool {
 }
 
 fn is_numeral(c: Char) -> Bool { unicode.category(c).label.starts_with("N") }
-
-// Says whether `text` may state a quantity. Digits that end a word, as in "T55 flour", don't.
-pub fn has_number(text: Str) -> Bool {
-  var previous = ' '
-  for c in text.chars {
-    if is_numeral(c) and previous is not 'a'..='z' | 'A'..='Z' | '0'..='9' { return true }
-    previous = c
-  }
-
-  false
-}
 
 fn forms_of(unit: Str) -> (Text, Text)? {
   lower = unit.lower_ascii()
@@ -107,7 +100,9 @@ pub fn Amount.text(self) -> Text {
 
   match self {
     :measured(measure) => measure.text()
-    :worded(words) | :open(words) => words
+    :worded(words) => words
+    :open(phrase) => phrase
+    :unstated => ""
   }
 }
 
@@ -124,7 +119,7 @@ pub spec fn Amount.is_part_of(self, all: Amount, share: Fraction) -> Bool {
       and part.number.value().equals(whole.number.value().times(share.value()))
     :worded(words) if share.top != share.bottom =>
       self is :worded(text) and reads_as(text, share.value()) and text.ends_with(" of " + words)
-    :worded(_) | :open(_) => self == all
+    :worded(_) | :open(_) | :unstated => self == all
   }
 }
 
@@ -135,6 +130,6 @@ pub fn Amount.part(self, share: Fraction) -> Amount? {
   match self {
     :measured(all) => :measured(Measure { ..all, number: try all.number.times(share) })
     :worded(words) if not share.is_one() => :worded("{share.mixed_text()} of {words}")
-    :worded(_) | :open(_) => self
+    :worded(_) | :open(_) | :unstated => self
   }
 }

@@ -60,7 +60,8 @@ test "a unit may begin or end like a joining word" {
 }
 
 test "an open amount has no parts" {
-  expect parse(each("", "To taste", "as needed")) is :open(_)
+  expect parse(each("To taste", "as needed")) is :open(_)
+  expect parse("") is :unstated
   expect part_of("to taste", 1, 2) == "to taste"
 }
 

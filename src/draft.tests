@@ -24,7 +24,7 @@ test "reads every kind of line" {
     == Heading { title: "Garlic butter", makes: "1 log", notes: ["Keeps 5 days: date it."] }
   expect draft.ingredients.map(listed => listed.ingredient) == [
     Ingredient { name: "butter", amount: amount.parse("250 g"), note: "soft, unsalted" },
-    Ingredient { name: "salt", amount: :open(""), note: "" },
+    Ingredient { name: "salt", amount: :unstated, note: "" },
   ]
   expect draft.steps == [
     ListedStep {

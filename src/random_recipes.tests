@@ -22,12 +22,13 @@ pub data Model {
 
 const verbs: List<Text> = ["stir", "until", "WWWWW", "caramelize", "a", "sauté", "well"]
 const worded: List<Text> = ["2-3 cloves", "1 lb 4 oz", "1,5 kg", "a good handful or two"]
-const open: List<Text> = ["", "to taste", "as needed"]
+const open: List<Text> = ["to taste", "as needed"]
 const notes: List<Text> = ["", "", "cold", "200 g", "plus one yolk", "soft, in 2 cm dice"]
 
 fn pick(edit rng: random.Rng, texts: [Text]) -> Text { texts[rng.below(texts.size)] }
 
-fn random_amount(edit rng: random.Rng) -> Stated {
+// An ingredient may only be left without an amount if one step takes it.
+fn random_amount(edit rng: random.Rng, taker_count: Int) -> Stated {
   top = rng.between(1, if rng.chance(0.5) { 12 } else { 500 })
   match rng.below(6) {
     0 => :measured(Quantity { top, bottom: 1, unit: "g" })
@@ -35,6 +36,7 @@ fn random_amount(edit rng: random.Rng) -> Stated {
     2 => :measured(Quantity { top, bottom: rng.between(2, 8), unit: "cup" })
     3 => :measured(Quantity { top, bottom: 10.pow(rng.between(1, 3)), unit: "l", is_decimal: true })
     4 => :worded(pick(edit rng, worded))
+    _ if taker_count == 1 and rng.chance(0.5) => :open("")
     else => :open(pick(edit rng, open))
   }
 }
@@ -94,8 +96,9 @@ pub fn random_recipe(seed: u32, step_count: Size) -> Model {
     if step < step_count - 1 { model.add_draws(edit rng, step, step_count) }
     least = if model.draws.any(draw => draw.step == step) { 0 } else { 1 }
     for _ in 0..rng.between(least, 3) {
-      model.portions.append(share_out(edit rng, model.stated.size, step, step_count, true))
-      model.stated.push(random_amount(edit rng))
+      uses = share_out(edit rng, model.stated.size, step, step_count, true)
+      model.stated.push(random_amount(edit rng, uses.size))
+      model.portions.append(uses)
     }
 
     model.actions.push(List.filled_by(rng.between(1, 12), _ => pick(edit rng, verbs)).join(" "))

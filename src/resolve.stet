@@ -253,7 +253,7 @@ fn divide_ingredient(at: Size, listed: ListedIngredient, takers: [Taker]) -> Lis
 
   name = listed.ingredient.name
   total = listed.ingredient.amount
-  if total is :open(_) {
+  if total is :open(_) | :unstated {
     if takers.first_where(taker => taker.ask is not :all) is some(taker) {
       fail Mistake {
         line: taker.line,
@@ -261,8 +261,7 @@ fn divide_ingredient(at: Size, listed: ListedIngredient, takers: [Taker]) -> Lis
       }
     }
 
-    // A line such as "2 eggs" has no colon, so its quantity was read as part of its name.
-    if takers.size > 1 and total == :open("") and amount.has_number(name) {
+    if total is :unstated and takers.size > 1 {
       fail Mistake {
         line: listed.line,
         message: "each step would get all of '{name}'; put its amount, or 'as needed', after a colon",

@@ -93,7 +93,6 @@ test "only 'to taste' or 'as needed' in the amount's place lets several steps ha
 test "a name with a number in it may still be used as needed" {
   expect outcome("00 flour: as needed", ["a = 00 flour: x", "b = a + 00 flour: x"])
     == "as needed; 1 a + as needed"
-  expect outcome("T55 flour", ["a = T55 flour: x", "b = a + T55 flour: x"]) == "; 1 a + "
 }
 
 test "refuses an ingredient that doesn't add up" {
@@ -159,7 +158,7 @@ test "refuses names that are unknown, repeated or never used" {
   expect outcome("oil", ["a = oil + oil: x"])
     == "5: 'oil' repeats something that this step already uses"
   expect outcome("oil\nsalt", ["a = oil: x"]) == "4: no step uses 'salt'"
-  expect outcome("oil", ["a = oil: x", "b = oil: x"]) == "5: no later step uses 'a'"
+  expect outcome("oil: as needed", ["a = oil: x", "b = oil: x"]) == "5: no later step uses 'a'"
 }
 
 test "a ratio in a name isn't read as an amount" {

@@ -101,6 +101,7 @@ test "the random recipes have every kind of amount, and every way to take one" {
     "½",
     ": 2-3 cloves",
     ": to taste",
+    ": \n",
     "rest of i",
     "rest of s",
     "held s",
