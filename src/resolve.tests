@@ -34,6 +34,17 @@ test "divides an ingredient by shares, amounts and the rest" {
     == "⅓ of a handful; 1 a + ⅔ of a handful"
 }
 
+test "a size isn't halved" {
+  expect outcome("sponge: 9 inch round\nsherry: 4 fl oz", [
+    "base = 1/2 of sponge + 1 fl oz sherry: soak",
+    "trifle = base + rest of sponge + rest of sherry: layer",
+  ]) == "½ of 9 inch round + 1 fl oz; 1 base + ½ of 9 inch round + 3 fl oz"
+  expect outcome("salmon: 6 oz each", ["a = 1/2 of salmon: x", "b = a + rest of salmon: x"])
+    == "½ of 6 oz each; 1 a + ½ of 6 oz each"
+  expect outcome("salmon: 6 oz each", ["a = 3 oz each salmon: x", "b = a + rest of salmon: x"])
+    .starts_with("5: can't take 3 oz each from 6 oz each of 'salmon', as that isn't one number")
+}
+
 test "any number of steps may season to taste" {
   expect outcome("salt: to taste", ["a = salt: x", "b = a + salt: x"]) == "to taste; 1 a + to taste"
   expect outcome("salt", ["a = 1/2 of salt: x"])
