@@ -37,6 +37,22 @@ test "no sums are done on an amount that isn't one number and a unit" {
   expect part_of(text, 1, 2) == "½ of {text}"
 }
 
+test "sums are done on a number alone, or with one word, or with a fluid measure" {
+  (number, half) = each(("6", "3"), ("1 1/2", "¾"), ("2½", "1¼"), ("0.7", "0.35"))
+  expect part_of(number, 1, 2) == half
+  unit = each("", "fl ", "fl. ", "fluid ", "FL ", "Fl. ", "FLUID ")
+    + each("oz", "oz.", "drams", "inch", "T", "fl", "œufs")
+  expect part_of(number + each(" ", "") + unit, 1, 2) == "{half} {unit}"
+}
+
+test "any other words after a number are shown as written, and divided by naming the share" {
+  words = each("inch", "oz", "cups", "large", "flat", "fluids", "fl.oz", "fl oz", "fluid ounces")
+  text = each("9 ", "9", "1 1/2 ", "0.50 ")
+    + "{words} {each("round", "each", "(packed)", "oz", "fl", "fluid")}"
+  expect part_of(text, 1, 1) == text
+  expect part_of(text, 1, 2) == "½ of {text}"
+}
+
 test "an amount that's joined to a second one is only divided by naming the share" {
   first = each("1", "2 1/2", "1 cup", "0.5 lb")
   space = each(" ", "-")

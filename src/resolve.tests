@@ -117,6 +117,8 @@ test "refuses an ingredient that doesn't add up" {
     == "3: only one step can take 'rest of oil'"
   expect outcome("oil: 1 l", ["a = 1000 ml oil: x"])
     .starts_with("5: can't take 1000 ml from 1 l of 'oil'")
+  expect outcome("oil: 1 l", ["a = 1 l olive oil: x"])
+    .starts_with("5: can't take 1 l olive from 1 l of 'oil'")
   expect outcome("oil: 1,000 ml", ["a = 50 ml oil: x"]).contains("isn't one number and a unit")
   expect outcome("oil: 1 l", ["a = held oil: x"]).starts_with("5: only a step's result can be held")
   expect outcome("oil: 9223372036854775807 l", ["a = 2/3 of oil: x", "b = a + rest of oil: x"])
