@@ -1,7 +1,6 @@
 # Notes
 
 ## Open questions about the spec
-- **How is a size told from an amount?** Here it isn't. Half of `9 inch round` is "4½ inch round", and half of `1 lb, 4 oz` is "½ lb (of 1 lb, 4 oz)", since what follows a comma is a note. `a 9 inch round` and `1 lb 4 oz` work. The alternative is to do sums only on a list of known units, and on no amount whose note has a number.
 - **Should a part be written as the step wrote it?** Here the ingredient's line decides, so `0.35 kg` of `1 kg` is shown as 7/20 kg, and `453.59237 g` as 453 59237/100000 g. Those are exact, but decimals would be easier to weigh.
 
 ## Rules that must always hold
@@ -29,7 +28,7 @@
 - Numbers are written as `3`, `0.25`, `3/4`, `1 1/2` or `1½`. A dot is always a decimal point.
 - Units are never converted, and their case counts. Common words such as cup and cups match each other.
 - A part of a decimal amount is shown as a decimal if four places are exact, and otherwise as a fraction. Nothing is rounded.
-- An amount that isn't one number and a unit, such as `2-3 cloves`, `1 or two` or `1,5 kg`, is shown as written. It can only be divided by shares, as in "½ of 2-3 cloves".
+- Sums are only done on a number alone, a number and one word, or a number and two words of which the first is `fl`, `fl.` or `fluid`, in capitals or not. Any other amount is in words, and so is one that joins a second amount, such as `2-3 cloves` or `1 cup+splash`, or has a comma in its number, such as `1,5 kg`. It's shown as written, and can only be divided by shares, as in "½ of 9 inch round".
 - An ingredient with no amount goes into one step only, whatever its name or its note says. One with `to taste` or `as needed` in the amount's place goes into any number. Neither can be divided.
 - An ingredient's note is about all of it, so a part's row gives the note with the stated amount, as in "¼ cup sugar (of 1 cup, 200 g)". No sums are done on a note.
 - A preparation has no stated amount, so it's divided and held back by shares only. A step holds back one part, and one later step may take it.

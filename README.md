@@ -45,6 +45,10 @@ An ingredient with no amount, such as `salt`, `two eggs` or `oil: , 200 ml`, goe
 | `rest of sugar` | Whatever the other steps leave |
 | `held crumbs` | The part that was held back. If no step takes it, it's set aside |
 
+Sums are only done on a number alone, a number and one word, or a fluid measure such as `4 fl oz`, `4 fl. oz` or `4 fluid ounces`. Any other amount, such as `2 cups packed` or `9 inch round`, is an amount in words. It's shown as written and divided by shares only, as in "½ of 9 inch round". That rule has two limits:
+- A size in one word is taken for an amount, so half of `9 inch` is "4½ inch".
+- In `1 lb, 4 oz` the ounces are a note, so half of it is "½ lb (of 1 lb, 4 oz)". Write `1 lb 4 oz`.
+
 Everything has to be used up exactly, or there's no card. With `25 g butter` in place of `rest of butter`, you get:
 
     prepcard: line 8: no step uses the last 5 g of 'butter'
@@ -68,7 +72,7 @@ The proofs begin with the recipe as it was read, and end with a list of boxes, e
 
 **Only tested**
 - Reading the recipe's lines, names and numbers, accepting every recipe that adds up, and naming the line to mend in one that doesn't.
-- Telling a unit from a second amount, as in `1 cup plus more`.
+- Telling a unit from a size or a second amount, as in `9 inch round` or `1 cup plus more`.
 - That each part goes to the step that asked for it, and not to another step that uses the same thing.
 - Putting the right text in each box, the panels' headings, and writing the SVG. Tests draw random recipes with every kind of amount and share, and read the spans, amounts and panels back from the SVG.
 - That text stays in its box, and that boxes stay on the card. That assumes Helvetica, Arial or Liberation Sans, and the widths of characters outside ASCII are estimates. Those of accented Latin letters are tested against a browser's.

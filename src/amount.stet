@@ -45,7 +45,19 @@ const counted_units: List<(Text, Text)> = [
 pub fn parse(text: Str) -> Amount {
   if text.is_empty() { return :unstated }
   if open_phrases.has(text.lower_ascii()) { return :open(text) }
-  if parse_measure(text) is some(measure) { :measured(measure) } else { :worded(text) }
+  measure = parse_measure(text) else return :worded(text)
+  if allows_sums(measure.unit) { :measured(measure) } else { :worded(text) }
+}
+
+const fluid_words: List<Text> = ["fl", "fl.", "fluid"]
+
+// A second word may make the number a size, as in "9 inch round" or "6 oz each".
+fn allows_sums(unit: Str) -> Bool {
+  match unit.words().list() {
+    [] | [_] => true
+    [first, _] => fluid_words.has(first.lower_ascii())
+    else => false
+  }
 }
 
 // Reads one number and its unit, if it has one.

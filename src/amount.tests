@@ -71,7 +71,7 @@ test "a joining word counts whatever sign is beside it, and a joining sign needs
 }
 
 test "a unit may begin or end like a joining word" {
-  unit = each("oranges", "tomatoes", "large sandwiches", "fl-oz", "oréganos")
+  unit = each("oranges", "tomatoes", "sandwiches", "fl-oz", "oréganos")
   expect part_of("4 {unit}", 1, 2) == "2 {unit}"
 }
 
