@@ -47,6 +47,41 @@ test "a quantity in a note isn't given again with each part" {
     == ["¼ cup|sugar (of 1 cup, 200 g)", "¾ cup|sugar (of 1 cup, 200 g)"]
 }
 
+test "a step's decimal is shown as one, and so is the rest" {
+  expect said("""
+    recipe: Puff pastry
+    ingredients:
+    flour: 1 kg
+    butter: 1 kg
+    steps:
+    dough = flour + 0.35 kg butter: rub in
+    pastry = dough + rest of butter: laminate
+    """)[0][1..4]
+    == ["1 kg|flour", "0.35 kg|butter (of 1 kg)", "0.65 kg|butter (of 1 kg)"]
+}
+
+test "a part that no decimal gives exactly is a fraction, and a decimal share doesn't count" {
+  expect said("""
+    recipe: Brioche
+    ingredients:
+    yeast: 10 g
+    milk: 1 l
+    steps:
+    sponge = 2.4 g yeast + 0.5 of milk: whisk
+    dough = sponge + 1/3 of yeast + rest of milk: knead
+    enriched = dough + 1/4 of yeast: fold
+    brioche = enriched + rest of yeast: prove and bake
+    """)[0][1..7]
+    == [
+      "2.4 g|yeast (of 10 g)",
+      "½ l|milk (of 1 l)",
+      "3⅓ g|yeast (of 10 g)",
+      "½ l|milk (of 1 l)",
+      "2.5 g|yeast (of 10 g)",
+      "1 23/30 g|yeast (of 10 g)",
+    ]
+}
+
 test "the note on an ingredient that's used as needed is in each of its rows" {
   expect said("""
     recipe: Omelette
