@@ -14,6 +14,7 @@ pub data Model {
   stated: List<Stated>,
   notes: List<Text>,
   portions: List<Use>,
+  asked_in_decimals: Set<Int>,  // The ingredients of which some step takes a decimal amount.
   draws: List<Use>,
   held_back: Map<Int, (Int, Int)>,  // The share that a step holds back, whether or not it's used.
   actions: List<Text>,
@@ -86,6 +87,7 @@ pub fn random_recipe(seed: u32, step_count: Size) -> Model {
     stated: [],
     notes: [],
     portions: [],
+    asked_in_decimals: Set(),
     draws: [],
     held_back: Map(),
     actions: [],
@@ -120,10 +122,10 @@ fn Model.note_of(self, ingredient: Int) -> Text {
   if @notes[ingredient].is_empty() { "" } else { ", {@notes[ingredient]}" }
 }
 
-fn Model.write_step(self, edit rng: random.Rng, step: Int) -> Text {
+fn Model.write_step(edit self, edit rng: random.Rng, step: Int) -> Text {
   var uses = List<Text>()
-  for use in @portions {
-    if use.step == step { uses.push(@write_portion(edit rng, use)) }
+  for use in @portions.filter(each => each.step == step) {
+    uses.push(@write_portion(edit rng, use))
   }
 
   for use in @draws {
@@ -136,14 +138,17 @@ fn Model.write_step(self, edit rng: random.Rng, step: Int) -> Text {
   "{line}\nhold back {write_fraction(edit rng, weight, of)} for later"
 }
 
-fn Model.write_portion(self, edit rng: random.Rng, use: Use) -> Text {
+fn Model.write_portion(edit self, edit rng: random.Rng, use: Use) -> Text {
   name = "i{use.source}"
   if use.weight == use.of or @stated[use.source] is :open(_) { return name }
   if is_first(use, @portions) and rng.chance(0.5) { return "rest of {name}" }
   if @stated[use.source] is :measured(all) and rng.chance(0.5) {
-    "{write_quantity(edit rng, all.part(use))} {name}"
+    part = Quantity { ..all.part(use), is_decimal: rng.chance(0.5) }
+    if part.decimal() is not none { @asked_in_decimals.add(use.source) }
+    "{write_quantity(edit rng, part)} {name}"
   } else {
-    "{write_fraction(edit rng, use.weight, use.of)} of {name}"
+    share = Quantity { top: use.weight, bottom: use.of, unit: "", is_decimal: rng.chance(0.5) }
+    "{write_quantity(edit rng, share).trim()} of {name}"
   }
 }
 
@@ -215,7 +220,10 @@ pub fn Model.portion_row(self, use: Use) -> (Text, Text) {
   note = @note_of(use.source)
   is_divided = use.weight < use.of
   match @stated[use.source] {
-    :measured(all) if is_divided => (all.part(use).shown(), "{name} (of {all.shown()}{note})")
+    :measured(all) if is_divided => {
+      is_decimal = all.is_decimal or @asked_in_decimals.has(use.source)
+      (Quantity { ..all.part(use), is_decimal }.shown(), "{name} (of {all.shown()}{note})")
+    }
     :measured(all) => (all.shown(), name + note)
     :worded(words) if is_divided => (
       "{mixed_number(use.weight, use.of)} of {words}",

@@ -135,6 +135,18 @@ test "refuses shares that are too fine to work out, wherever that turns up" {
     == "{line}: the parts of 'oil' have too many digits to work out exactly"
 }
 
+test "a decimal counts if it's a count, a whole number or all that there is" {
+  expect outcome("eggs: 4", ["a = 1.5 {each("", "of ")}eggs: x", "b = a + rest of eggs: x"])
+    == "1.5; 1 a + 2.5"
+  expect outcome("oil: 1½ l", ["a = 1.0 l oil: x", "b = a + rest of oil: x"]) == "1 l; 1 a + 0.5 l"
+  expect outcome("oil: 1½ l", ["a = 1.5 l oil: x"]) == "1.5 l"
+}
+
+test "a refusal gives the total and what's left in the form of the ingredient's line" {
+  expect outcome("oil: 1½ l", ["a = 1.25 l oil: x"]) == "3: no step uses the last ¼ l of 'oil'"
+  expect outcome("oil: 1½ l", ["a = 1.75 l oil: x"]).starts_with("3: the steps use more than 1½ l")
+}
+
 test "a long decimal is divided if its parts can be written" {
   expect outcome("oil: 1.3333333333 l", ["a = 1 l oil: x", "b = a + rest of oil: x"])
     == "1 l; 1 a + 3333333333/10000000000 l"

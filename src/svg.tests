@@ -97,6 +97,8 @@ test "the random recipes have every kind of amount, and every way to take one" {
   phrase = each(
     "0 l\n",
     "0 l i",
+    "000 g i",
+    "000 of i",
     "cups i",
     "½",
     ": 2-3 cloves",

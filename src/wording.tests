@@ -82,6 +82,30 @@ test "a part that no decimal gives exactly is a fraction, and a decimal share do
     ]
 }
 
+test "one decimal amount, wherever it's written, makes every part a decimal" {
+  (stated, shown) = each(("1 1/2", "1½"), ("1.50", "1.5"))
+  taken = each("3/8", "⅜", "0.375", ".3750")
+  asks = ["{taken} cup{each("", " of")}", "{each("1/2", "0.5")} of", "rest of"]
+  parts = if stated.has('.') or taken.has('.') {
+    ["0.375", "0.75", "0.375"]
+  } else {
+    ["⅜", "¾", "⅜"]
+  }
+
+  first = each(0..3)
+  order = List.filled_by(3, at => (first + at) % 3)
+  expect said("""
+    recipe: Test
+    ingredients:
+    oil: {stated} cups
+    steps:
+    a = {asks[order[0]]} oil: x
+    b = a + {asks[order[1]]} oil: x
+    c = b + {asks[order[2]]} oil: x
+    """)[0][1..4]
+    == order.map(at => "{parts[at]} cup|oil (of {shown} cups)")
+}
+
 test "the note on an ingredient that's used as needed is in each of its rows" {
   expect said("""
     recipe: Omelette
