@@ -1,11 +1,8 @@
 # Notes
 
-## Open questions about the spec
-- **Should a part be written as the step wrote it?** Here the ingredient's line decides, so `0.35 kg` of `1 kg` is shown as 7/20 kg, and `453.59237 g` as 453 59237/100000 g. Those are exact, but decimals would be easier to weigh.
-
 ## Rules that must always hold
 1. A step's cell spans exactly the ingredients that have gone into it.
-2. The parts of a divided ingredient add back to its stated amount, as exact fractions.
+2. A part is exactly the amount that its step asked for, and the parts of a divided ingredient add back to its stated amount, as exact fractions, however they're written.
 3. A preparation that's used in two places has its own panel, and is made only once.
 4. Nothing that the chef listed is missing from the card. A recipe that doesn't add up is refused, with the line to mend.
 5. Every word is inside its own cell, and no cell covers another.
@@ -27,7 +24,8 @@
 - An ingredient that no step uses is refused, and so is any step but the last whose result isn't used.
 - Numbers are written as `3`, `0.25`, `3/4`, `1 1/2` or `1½`. A dot is always a decimal point.
 - Units are never converted, and their case counts. Common words such as cup and cups match each other.
-- A part of a decimal amount is shown as a decimal if four places are exact, and otherwise as a fraction. Nothing is rounded.
+- If an ingredient's stated amount, or any amount that a step takes of it, is written as a decimal, each of its parts is shown as a decimal where four places are exact, and otherwise as a fraction. That includes a part that's all of it. A share, such as `0.5 of butter`, doesn't count. Nothing is rounded.
+- A step's decimal doesn't change the form of the stated amount in "(of 1½ cups)", or of the total or the remainder in a refusal.
 - Sums are only done on a number alone, a number and one word, or a number and two words of which the first is `fl`, `fl.` or `fluid`, in capitals or not. Any other amount is in words, and so is one that joins a second amount, such as `2-3 cloves` or `1 cup+splash`, or has a comma in its number, such as `1,5 kg`. It's shown as written, and can only be divided by shares, as in "½ of 9 inch round".
 - An ingredient with no amount goes into one step only, whatever its name or its note says. One with `to taste` or `as needed` in the amount's place goes into any number. Neither can be divided.
 - An ingredient's note is about all of it, so a part's row gives the note with the stated amount, as in "¼ cup sugar (of 1 cup, 200 g)". No sums are done on a note.

@@ -49,6 +49,8 @@ Sums are only done on a number alone, a number and one word, or a fluid measure 
 - A size in one word is taken for an amount, so half of `9 inch` is "4½ inch".
 - In `1 lb, 4 oz` the ounces are a note, so half of it is "½ lb (of 1 lb, 4 oz)". Write `1 lb 4 oz`.
 
+If an ingredient's amount is a decimal, or a step takes a decimal amount of it, its parts are decimals where four places are exact, and otherwise fractions. So `0.35 kg butter` from `1 kg` leaves "0.65 kg". A share such as `0.5 of butter` doesn't count for this, and nothing is rounded.
+
 Everything has to be used up exactly, or there's no card. With `25 g butter` in place of `rest of butter`, you get:
 
     prepcard: line 8: no step uses the last 5 g of 'butter'

@@ -118,6 +118,11 @@ pub fn Amount.text(self) -> Text {
   }
 }
 
+// The same amount, to be written as a decimal where that's exact.
+pub fn Amount.in_decimals(self) -> Amount {
+  if self is :measured(measure) { :measured(Measure { ..measure, is_decimal: true }) } else { self }
+}
+
 // Says that the chef has marked this as something that several steps may each have all of.
 pub spec fn Amount.may_be_repeated(self) -> Bool {
   self is :open(words) and (words.lower_ascii() == "to taste" or words.lower_ascii() == "as needed")

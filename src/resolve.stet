@@ -276,10 +276,12 @@ fn divide_ingredient(at: Size, listed: ListedIngredient, takers: [Taker]) -> Lis
   }
 
   asked = takers.map(taker => share_of_ingredient(name, total, taker))
+  has_decimal = takers.any(taker => taker.ask is :measured(wanted) and wanted.is_decimal)
+  whole = if has_decimal { total.in_decimals() } else { total }
   portions = divide(listed.line, name, total, asked).map(share => Input.portion(Portion {
     ingredient: at,
     share,
-    amount: total.part(share) else fail too_fine(listed.line, name),
+    amount: whole.part(share) else fail too_fine(listed.line, name),
   }))
 
   prove adds_back(portions, total) by {
