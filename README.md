@@ -62,7 +62,7 @@ Everything has to be used up exactly, or there's no card. With `25 g butter` in 
 - **Ingredients add back.** Each ingredient is used, and a measured one's portions add up to its stated amount, exactly and in the same unit. The portions of an amount in words name shares that add up to one. A quantity in a note or a name isn't counted, and an ingredient with no amount, or with `to taste` or `as needed`, has no total to add back to.
 - **Nothing is doubled.** Only an ingredient whose amount is `to taste` or `as needed` goes whole into more than one step.
 - **Preparations add back.** The shares that steps take of a preparation come to one batch with its held part, whether one step takes that part or it's set aside.
-- **Parts are as asked.** The part that's worked out for `1/3 of sugar` or `30 g butter` is just that share, or that amount in a matching unit. Which units match, such as cup and cups, is only tested.
+- **Parts are as asked.** The part that's worked out for `1/3 of sugar` or `30 g butter` is just that share, or that amount in the same unit. Two units only match if they're the same word, apart from a plural ending and, from three letters up, capitals.
 - **Made once.** Each step has just one box on the card, and so does each portion and each use of a shared preparation. A preparation that's used in two places has its own panel, which ends in the cell that makes it.
 - **Numbers.** The text for an amount or a share, such as 1½, 2 5/12 or 0.35, reads as exactly the fraction that was worked out.
 - **Room.** No box covers another, and wrapping a text keeps all of its words in order.
@@ -75,6 +75,8 @@ The proofs begin with the recipe as it was read, and end with a list of boxes, e
 **Only tested**
 - Reading the recipe's lines, names and numbers, accepting every recipe that adds up, and naming the line to mend in one that doesn't.
 - Telling a unit from a size or a second amount, as in `9 inch round` or `1 cup plus more`.
+- That cup and cups do match, that `Tbsp` and `tbsp` don't, and that an amount is printed with its own unit. A test tries every pair from a list of common units.
+- Whether a part is written as a decimal or as a fraction.
 - That each part goes to the step that asked for it, and not to another step that uses the same thing.
 - Putting the right text in each box, the panels' headings, and writing the SVG. Tests draw random recipes with every kind of amount and share, and read the spans, amounts and panels back from the SVG.
 - That text stays in its box, and that boxes stay on the card. That assumes Helvetica, Arial or Liberation Sans, and the widths of characters outside ASCII are estimates. Those of accented Latin letters are tested against a browser's.

@@ -87,8 +87,26 @@ fn forms_of(unit: Str) -> (Text, Text)? {
   try counted_units.first_where(((singular, plural)) => lower == singular or lower == plural)
 }
 
+// Says that two units are one word, in the singular or the plural. It goes by their spelling, and
+// not by `counted_units`. Case counts in a symbol of one or two letters.
+pub spec fn are_one_unit(first: Str, second: Str) -> Bool {
+  (one, other) = (first.lower_ascii(), second.lower_ascii())
+  first == second
+    or (one.size > 2
+      and other.size > 2
+      and (one == other or is_plural_of(one, other) or is_plural_of(other, one)))
+}
+
+spec fn is_plural_of(plural: [u8], singular: [u8]) -> Bool {
+  plural == singular + "s"
+    or plural == singular + "es"
+    or (singular == "leaf" and plural == "leaves")
+}
+
 // Case counts in other units, since 1 T is three times 1 t.
 pub fn Measure.has_unit(self, unit: Str) -> Bool {
+  claim if result { are_one_unit(@unit, unit) }
+
   @unit == unit or (forms_of(unit) is some(forms) and forms_of(@unit) == forms)
 }
 

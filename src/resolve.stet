@@ -234,6 +234,7 @@ spec fn is_as_asked(input: Input, ask: Ask) -> Bool {
     :measured(wanted) => input is :portion(portion)
       and portion.amount is :measured(part)
       and part.has_unit(wanted.unit)
+      and amount.are_one_unit(part.unit, wanted.unit)
       and input.number().equals(wanted.number.value())
     :all | :held | :rest => true
   }

@@ -125,6 +125,54 @@ test "refuses an ingredient that doesn't add up" {
     == "3: the parts of 'oil' have too many digits to work out exactly"
 }
 
+test "a tablespoon isn't taken for a cup" {
+  expect outcome("whites: 8\nsugar: 2 cups", [
+    "foam = whites + 1 tablespoon sugar: whisk",
+    "meringue = foam + rest of sugar: whisk stiff",
+  ]).starts_with("6: can't take 1 tablespoon from 2 cups of 'sugar'; use the same unit")
+}
+
+// No two of these units match. A slash separates a singular from its plural. The list is kept
+// apart from the program's own, so that a slip there shows up here.
+const kitchen_units = """
+  bunch/bunches can/cans clove/cloves cup/cups gallon/gallons gram/grams head/heads leaf/leaves
+  liter/liters litre/litres ounce/ounces pinch/pinches pint/pints pound/pounds quart/quarts
+  sheet/sheets slice/slices sprig/sprigs stalk/stalks stick/sticks tablespoon/tablespoons
+  teaspoon/teaspoons mg g kg ml cl dl l L oz lb lbs t T tsp tbsp Tbsp c pt qt gal mm cm inch
+  kilogram milligram milliliter millilitre dash drop jar fl_oz fl._oz fluid_ounce fl_dr
+  """
+
+// Each spelling, with a number for its unit. A plain count comes first.
+fn unit_spellings() -> List<(Int, Text)> {
+  var spellings: List<(Int, Text)> = [(0, "")]
+  for at, forms in kitchen_units.words().list() {
+    for form in forms.split('/') {
+      spellings.push((at + 1, form.replace("_", " ")))
+      if forms.has('/') { spellings.push((at + 1, form.upper_ascii())) }
+    }
+  }
+
+  spellings
+}
+
+test "a step may take an amount in the listed unit, and in no other" {
+  spellings = unit_spellings()
+  for (listed_unit, listed) in spellings {
+    for (asked_unit, asked) in spellings {
+      answer = outcome("oil: 2 {listed}", ["a = 1 {asked} oil: x", "b = a + rest of oil: x"])
+      start = if asked_unit == listed_unit { "1" } else { "5: can't take" }
+      expect (listed, asked, answer.starts_with(start)) == (listed, asked, true)
+    }
+  }
+}
+
+test "an amount is only ever shown in its own unit" {
+  spellings = unit_spellings()
+  (unit, listed) = each(spellings)
+  shown = outcome("oil: {each(1, 2)} {listed}", ["a = oil: x"])
+  expect spellings.has((unit, shown[1..].trim()))
+}
+
 test "refuses shares that are too fine to work out, wherever that turns up" {
   (line, stated, first, second) = each(
     (3, "1 l", "1/4000000007 of oil", "1/4000000009 of oil"),
