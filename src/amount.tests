@@ -81,7 +81,7 @@ test "an open amount has no parts" {
   expect part_of("to taste", 1, 2) == "to taste"
 }
 
-test "units match in the singular or the plural, and are never converted" {
+test "units match in the singular or the plural, and their case counts" {
   cups = parse_measure("2 cups") else panic("it's a measure")
   expect cups.has_unit("cup") and not cups.has_unit("ml") and not cups.has_unit("")
   spoons = parse_measure("2 T") else panic("it's a measure")

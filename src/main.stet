@@ -5,6 +5,7 @@ import system
 import ./card
 import ./draft { Mistake }
 import ./resolve
+import ./scale { TooManyDigits }
 import ./svg
 
 // The bound keeps the layout's sums far inside an Int.
@@ -50,8 +51,13 @@ fn run(options: Options) {
     fail Failure { exit_code: 1, message: place + message }
   }
 
-  page = card.lay_out(recipe, options.width) catch TooDeep {} {
-    fail Failure { exit_code: 1, message: "too many steps follow one another to draw them" }
+  page = card.lay_out(recipe, options.width) catch e {
+    message = match e {
+      TooDeep(_) => "too many steps follow one another to draw them"
+      TooManyDigits { name } => "an amount of '{name}' has too many digits to work out exactly"
+    }
+
+    fail Failure { exit_code: 1, message }
   }
 
   write_card(options, text, svg.draw(page)) catch io.Error(e) {

@@ -3,6 +3,7 @@ import ./amount { Amount, Measure }
 import ./division
 import ./draft { Draft, ListedIngredient, ListedStep, Mistake }
 import ./fraction { Fraction }
+import ./metric
 import ./ratio
 import ./recipe {
   Draw, Input, Portion, Recipe, Source, Step, adds_back, make_one_batch, taken_from,
@@ -273,16 +274,20 @@ fn divide_ingredient(at: Size, listed: ListedIngredient, takers: [Taker]) -> Lis
       ingredient: at,
       share: fraction.one,
       amount: total,
+      has_mixed_units: false,
     }))
   }
 
   asked = takers.map(taker => share_of_ingredient(name, total, taker))
   has_decimal = takers.any(taker => taker.ask is :measured(wanted) and wanted.is_decimal)
   whole = if has_decimal { total.in_decimals() } else { total }
+  has_mixed_units = total is :measured(stated)
+    and takers.any(taker => taker.ask is :measured(wanted) and not stated.has_unit(wanted.unit))
   portions = divide(listed.line, name, total, asked).map(share => Input.portion(Portion {
     ingredient: at,
     share,
     amount: whole.part(share) else fail too_fine(listed.line, name),
+    has_mixed_units,
   }))
 
   prove adds_back(portions, total) by {
@@ -335,14 +340,16 @@ fn share_of_ingredient(name: Str, total: Amount, taker: Taker) -> Fraction? {
         message: "{refusal}, as that isn't one number and a unit; take a share, as in '1/2 of {name}'",
       }
 
-      if not all.has_unit(wanted.unit) {
-        fail Mistake {
+      rate = if all.has_unit(wanted.unit) {
+        fraction.one
+      } else {
+        metric.rate(wanted.unit, all.unit) else fail Mistake {
           line,
           message: "{refusal}; use the same unit, or a share, as in '1/2 of {name}'",
         }
       }
 
-      wanted.number.over(all.number) else fail too_fine(line, name)
+      wanted.number.times(rate)?.over(all.number) else fail too_fine(line, name)
     }
   }
 }

@@ -115,8 +115,8 @@ test "refuses an ingredient that doesn't add up" {
     == "3: nothing is left for 'rest of oil'"
   expect outcome("oil: 100 ml", ["a = rest of oil: x", "b = a + rest of oil: x"])
     == "3: only one step can take 'rest of oil'"
-  expect outcome("oil: 1 l", ["a = 1000 ml oil: x"])
-    .starts_with("5: can't take 1000 ml from 1 l of 'oil'")
+  expect outcome("oil: 1 l", ["a = 100 cl oil: x"])
+    .starts_with("5: can't take 100 cl from 1 l of 'oil'")
   expect outcome("oil: 1 l", ["a = 1 l olive oil: x"])
     .starts_with("5: can't take 1 l olive from 1 l of 'oil'")
   expect outcome("oil: 1,000 ml", ["a = 50 ml oil: x"]).contains("isn't one number and a unit")
@@ -132,14 +132,14 @@ test "a tablespoon isn't taken for a cup" {
   ]).starts_with("6: can't take 1 tablespoon from 2 cups of 'sugar'; use the same unit")
 }
 
-// No two of these units match. A slash separates a singular from its plural. The list is kept
-// apart from the program's own, so that a slip there shows up here.
+// No two of these units match, though a few convert. A slash separates a singular from its plural.
+// The list is kept apart from the program's own, so that a slip there shows up here.
 const kitchen_units = """
   bunch/bunches can/cans clove/cloves cup/cups gallon/gallons gram/grams head/heads leaf/leaves
   liter/liters litre/litres ounce/ounces pinch/pinches pint/pints pound/pounds quart/quarts
   sheet/sheets slice/slices sprig/sprigs stalk/stalks stick/sticks tablespoon/tablespoons
   teaspoon/teaspoons mg g kg ml cl dl l L oz lb lbs t T tsp tbsp Tbsp c pt qt gal mm cm inch
-  kilogram milligram milliliter millilitre dash drop jar fl_oz fl._oz fluid_ounce fl_dr
+  mL G KG Kg ML kilogram milligram milliliter millilitre dash drop jar fl_oz fl._oz fluid_ounce fl_dr
   """
 
 // Each spelling, with a number for its unit. A plain count comes first.
@@ -155,15 +155,47 @@ fn unit_spellings() -> List<(Int, Text)> {
   spellings
 }
 
-test "a step may take an amount in the listed unit, and in no other" {
+// What a step gets for one of `asked` from two of `listed`, where those convert.
+table converted(asked: Str, listed: Str) -> Str? {
+  "g"          | "kg"         => "1/1000 kg;"
+  "ml" or "mL" | "l" or "L"   => "1/1000 "
+  "ml" or "mL" | "ml" or "mL" => "1 m"
+  "l" or "L"   | "l" or "L"   => "1 "
+  "kg"         | "g"          => "3: the steps use more than 2 g"
+  "l" or "L"   | "ml" or "mL" => "3: the steps use more than 2 m"
+  _            | _            => none
+}
+
+test "a step may take an amount in the listed unit or one that converts, and in no other" {
   spellings = unit_spellings()
   for (listed_unit, listed) in spellings {
     for (asked_unit, asked) in spellings {
       answer = outcome("oil: 2 {listed}", ["a = 1 {asked} oil: x", "b = a + rest of oil: x"])
-      start = if asked_unit == listed_unit { "1" } else { "5: can't take" }
+      start = if asked_unit == listed_unit {
+        "1"
+      } else {
+        converted(asked, listed) else "5: can't take"
+      }
+
       expect (listed, asked, answer.starts_with(start)) == (listed, asked, true)
     }
   }
+}
+
+test "a weight is never taken for a volume, or a volume for a weight" {
+  (weight, volume) = (each("g", "kg"), each("ml", "mL", "l", "L"))
+  (listed, asked) = each((weight, volume), (volume, weight))
+  expect outcome("oil: 5000 {listed}", ["a = 1 {asked} oil: x", "b = a + rest of oil: x"])
+    == "5: can't take 1 {asked} from 5000 {listed} of 'oil'; use the same unit, or a share, as in '1/2 of oil'"
+}
+
+test "a refusal stays in the listed unit when a step asks in another" {
+  expect outcome("oil: 1 kg", ["a = 250 g oil: x"]) == "3: no step uses the last ¾ kg of 'oil'"
+  expect outcome("oil: 2500 mL", ["a = 1 l oil: x"]) == "3: no step uses the last 1500 mL of 'oil'"
+  expect outcome("oil: 1500 g", ["a = 2 kg oil: x"])
+    .starts_with("3: the steps use more than 1500 g")
+  expect outcome("oil: 1 g", ["a = 9223372036854775807 kg oil: x"])
+    == "5: the parts of 'oil' have too many digits to work out exactly"
 }
 
 test "an amount is only ever shown in its own unit" {

@@ -1,7 +1,9 @@
 // Decides what each panel's heading and cells say.
+import ./amount { Amount }
 import ./panels { Panel, Subject }
 import ./passage { Passage }
-import ./recipe { Draw, Ingredient, Portion, Recipe }
+import ./recipe { Draw, Portion, Recipe }
+import ./scale
 
 // A shared panel is known by its place on the card, which gives it a letter and a color.
 pub type Role = ingredient | drawn_from(panel: Int) | step
@@ -22,8 +24,9 @@ pub spec fn describes(cells: [Content], panel: Panel) -> Bool {
 }
 
 pub fn describe(recipe: Recipe, panels: [Panel]) -> List<Wording> {
-  claim result.size == panels.size
-    and every at, panel in panels { describes(result[at].cells, panel) }
+  claim if succeeds {
+    result.size == panels.size and every at, panel in panels { describes(result[at].cells, panel) }
+  }
 
   panel_of = Map.of(List.filled_by(panels.size, at => at), at => (panels[at].step, at))
   uses = describe_uses(recipe)
@@ -73,32 +76,36 @@ fn describe_uses(recipe: Recipe) -> List<List<Text>> {
 
 fn describe_portion(recipe: Recipe, portion: Portion) -> Content {
   ingredient = recipe.ingredients[portion.ingredient]
+  shown = scale.amounts_of(ingredient, portion)
   Content {
     subject: proof_only(:row(:portion(portion))),
     role: :ingredient,
-    amount: Passage.of(:strong, portion.amount.text()),
-    words: if portion.share.is_one() { name_whole(ingredient) } else { name_part(ingredient) },
+    amount: Passage.of(:strong, shown.part.text()),
+    words: if portion.share.is_one() {
+      name_whole(ingredient.name, ingredient.note)
+    } else {
+      name_part(ingredient.name, shown.total, ingredient.note)
+    },
   }
 }
 
-fn name_whole(ingredient: Ingredient) -> Passage {
-  var words =
-    Passage.of(:plain, ingredient.name + if ingredient.note.is_empty() { "" } else { "," })
-  words.add(:aside, ingredient.note)
+fn name_whole(name: Str, note: Str) -> Passage {
+  var words = Passage.of(:plain, name + if note.is_empty() { "" } else { "," })
+  words.add(:aside, note)
   words
 }
 
 // A note such as "200 g" or "plus one yolk" is about the whole amount, so it stays with that.
-fn name_part(ingredient: Ingredient) -> Passage {
-  var words = Passage.of(:plain, ingredient.name)
-  note = if ingredient.note.is_empty() { "" } else { ", {ingredient.note}" }
-  whole = match ingredient.amount {
-    :measured(total) => total.text().replace(" ", "\u{a0}")
+fn name_part(name: Str, total: Amount, note: Str) -> Passage {
+  var words = Passage.of(:plain, name)
+  ending = if note.is_empty() { "" } else { ", {note}" }
+  whole = match total {
+    :measured(measure) => measure.text().replace(" ", "\u{a0}")
     _ if note.is_empty() => return words  // A part of a worded amount already names the whole.
-    else => ingredient.amount.text()
+    else => total.text()
   }
 
-  words.add(:aside, "(of\u{a0}{whole}{note})")
+  words.add(:aside, "(of\u{a0}{whole}{ending})")
   words
 }
 

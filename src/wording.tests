@@ -106,6 +106,37 @@ test "one decimal amount, wherever it's written, makes every part a decimal" {
     == order.map(at => "{parts[at]} cup|oil (of {shown} cups)")
 }
 
+test "only an ingredient that a step takes in another unit follows the metric rule" {
+  expect said("""
+    recipe: Puff pastry
+    ingredients:
+    flour: 1500 g
+    water: 3/4 l
+    butter: 1 kg
+    steps:
+    dough = flour + water + 200 g butter: rub in
+    pastry = dough + rest of butter: laminate
+    """)[0][1..5]
+    == ["1500 g|flour", "¾ l|water", "200 g|butter (of 1 kg)", "800 g|butter (of 1 kg)"]
+}
+
+test "the metric rule covers every part and the total, in the listed spelling" {
+  (stated, ask, part, rest, total) = each(
+    ("2500 g", "1¼ kg", "1.25 kg", "1.25 kg", "2.5 kg"),
+    ("1½ L", "250 mL", "250 ml", "1.25 L", "1.5 L"),
+    ("1½ L", "½ l", "500 ml", "1 L", "1.5 L"),
+    ("1200 mL", "62½ ml", "62.5 mL", "1137.5 mL", "1.2 l"),
+  )
+  steps = "a = {ask} oil: x\nb = a + rest of oil: x"
+  expect said("recipe: Test\ningredients:\noil: {stated}\nsteps:\n{steps}")[0][1..3]
+    == ["{part}|oil (of {total})", "{rest}|oil (of {total})"]
+}
+
+test "a step may take all of an ingredient in another unit" {
+  expect said("recipe: Test\ningredients:\noil: 1/2 l\nsteps:\na = 500 ml oil: x")[0][1]
+    == "500 ml|oil"
+}
+
 test "the note on an ingredient that's used as needed is in each of its rows" {
   expect said("""
     recipe: Omelette

@@ -1,0 +1,49 @@
+// The only units that convert, and which of them an amount is shown in.
+import ./amount { Measure }
+import ./fraction { Fraction, Positive }
+
+table Kind | small_unit: Str | large_unit: Str {
+  weight   | "g"             | "kg"
+  volume   | "ml"            | "l"
+}
+
+// `size` is in grams or in milliliters.
+data Unit { kind: Kind, size: Positive }
+
+table unit_of(spelling: Str) -> Unit? {
+  "g"          => Unit { kind: :weight, size: 1 }
+  "kg"         => Unit { kind: :weight, size: 1000 }
+  "ml" or "mL" => Unit { kind: :volume, size: 1 }
+  "l" or "L"   => Unit { kind: :volume, size: 1000 }
+  _            => none
+}
+
+// Says how many of `to` make one of `from`. Returns none unless both are weights or both are
+// volumes.
+pub fn rate(from: Str, to: Str) -> Fraction? {
+  (given, wanted) = (try unit_of(from), try unit_of(to))
+  if given.kind == wanted.kind { Fraction(given.size, wanted.size) } else { none }
+}
+
+// Writes a metric amount as a scale or a jug shows it, and leaves any other alone. Returns none if
+// the exact answer needs more than 64 bits.
+pub fn as_weighed(measure: Measure) -> Measure? {
+  listed = unit_of(measure.unit) else return measure
+  (unit, size) = if suits_large_unit(measure.number, listed) {
+    (listed.kind.large_unit, 1000)
+  } else {
+    (listed.kind.small_unit, 1)
+  }
+
+  Measure {
+    number: try measure.number.times(Fraction(listed.size, size)),
+    unit: if size == listed.size { measure.unit } else { unit },
+    is_decimal: true,
+  }
+}
+
+// Says whether this is a whole number of grams or milliliters, from 1,000 up. It divides, since the
+// number of grams may not fit in 64 bits when the number of kilograms does.
+fn suits_large_unit(number: Fraction, unit: Unit) -> Bool {
+  unit.size % number.bottom == 0 and number.top / number.bottom >= 1000 / unit.size
+}
