@@ -1,7 +1,7 @@
-// How much of an ingredient there is, and how a part of it is written.
+// How much of an ingredient there is, and how a part or a multiple of it is written.
 import unicode
 import ./fraction { Fraction }
-import ./ratio { reads_as }
+import ./ratio { Ratio, reads_as }
 
 // `is_decimal` keeps the chef's way of writing, so that half of 0.7 l is 0.35 l and not 7/20 l.
 pub data Measure { number: Fraction, unit: Text, is_decimal: Bool }
@@ -80,7 +80,7 @@ fn is_unit(text: Str) -> Bool {
     and not text.lower_ascii().split_in(non_letters).any(word => joining_words.has(word))
 }
 
-fn is_numeral(c: Char) -> Bool { unicode.category(c).label.starts_with("N") }
+pub fn is_numeral(c: Char) -> Bool { unicode.category(c).label.starts_with("N") }
 
 fn forms_of(unit: Str) -> (Text, Text)? {
   lower = unit.lower_ascii()
@@ -146,25 +146,34 @@ pub spec fn Amount.may_be_repeated(self) -> Bool {
   self is :open(words) and (words.lower_ascii() == "to taste" or words.lower_ascii() == "as needed")
 }
 
-// Says that this is exactly that share of `all`. A part of an amount in words names its share.
-pub spec fn Amount.is_part_of(self, all: Amount, share: Fraction) -> Bool {
+// Says that this is exactly `all` times that number. If no sums are done on `all`, the number goes
+// in front of it.
+pub spec fn Amount.is_multiple_of(self, all: Amount, multiple: Ratio) -> Bool {
+  sign = if multiple.top > multiple.bottom { " ×" } else { " of" }
   match all {
     :measured(whole) => self is :measured(part)
       and part.unit == whole.unit
-      and part.number.value().equals(whole.number.value().times(share.value()))
-    :worded(words) if share.top != share.bottom =>
-      self is :worded(text) and reads_as(text, share.value()) and text.ends_with(" of " + words)
+      and part.number.value().equals(whole.number.value().times(multiple))
+    :worded(words) if not multiple.is_one() =>
+      self is :worded(text) and reads_as(text, multiple) and text.ends_with(sign + " " + words)
+    :unstated if not multiple.is_one() =>
+      self is :worded(text) and reads_as(text, multiple) and text.ends_with(sign)
     :worded(_) | :open(_) | :unstated => self == all
   }
 }
 
 // Returns none if the exact answer needs more than 64 bits.
-pub fn Amount.part(self, share: Fraction) -> Amount? {
-  claim if result is some(part) { part.is_part_of(self, share) }
+pub fn Amount.times(self, multiple: Fraction) -> Amount? {
+  claim if result is some(product) { product.is_multiple_of(self, multiple.value()) }
 
   match self {
-    :measured(all) => :measured(Measure { ..all, number: try all.number.times(share) })
-    :worded(words) if not share.is_one() => :worded("{share.mixed_text()} of {words}")
+    :measured(all) => :measured(Measure { ..all, number: try all.number.times(multiple) })
+    :worded(words) if not multiple.is_one() => :worded("{prefix(multiple)} {words}")
+    :unstated if not multiple.is_one() => :worded(prefix(multiple))
     :worded(_) | :open(_) | :unstated => self
   }
+}
+
+fn prefix(multiple: Fraction) -> Text {
+  "{multiple.mixed_text()} {if multiple.top > multiple.bottom { "×" } else { "of" }}"
 }

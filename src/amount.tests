@@ -1,5 +1,5 @@
 fn part_of(text: Str, top: Int, bottom: Int) -> Text? {
-  parse(text).part(Fraction(top, bottom))?.text()
+  parse(text).times(Fraction(top, bottom))?.text()
 }
 
 test "a part of a measured amount is exact" {
@@ -86,4 +86,11 @@ test "units match in the singular or the plural, and their case counts" {
   expect cups.has_unit("cup") and not cups.has_unit("ml") and not cups.has_unit("")
   spoons = parse_measure("2 T") else panic("it's a measure")
   expect spoons.has_unit("T") and not spoons.has_unit("t")
+}
+
+test "a multiple of an amount in words, or of none, is a prefix" {
+  (words, space) = each(("9 inch round", " "), ("", ""))
+  expect part_of(words, 3, 2) == "1½ ×{space}{words}"
+  expect part_of(words, 1, 1) == words
+  expect part_of(words, 1, 10) == "1/10 of{space}{words}"
 }

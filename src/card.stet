@@ -2,10 +2,12 @@
 part proofs/card
 
 import ./columns { Budget, Table }
+import ./fraction { Fraction }
 import ./grid { Grid }
 import ./panels { Panel, Span, Subject, cells_due, cells_for, gone_in }
 import ./passage { Passage, Word }
 import ./recipe { Heading, Input, Recipe, Step }
+import ./scale
 import ./strip { indent_of, leading, line_height, padding }
 import ./wording { Content, Role }
 
@@ -82,8 +84,14 @@ spec fn blocks_for(blocks: [Block], subject: Subject) -> Int {
 }
 
 // The card is wider than `wanted_width` only if its words can't fit otherwise. The strip of
-// amounts and each panel's columns get a search, and each search gets the `allowance`.
-pub fn lay_out(dish: Recipe, wanted_width: Int, allowance: Budget = Budget {}) -> Card {
+// amounts and each panel's columns get a search, and each search gets the `allowance`. The
+// `factor` only changes what the boxes say, and not which there are or how they merge.
+pub fn lay_out(
+  dish: Recipe,
+  wanted_width: Int,
+  allowance: Budget = Budget {},
+  factor: Fraction = fraction.one,
+) -> Card {
   // The rows that are level with a step's box are just what has gone into it, and each is wholly
   // beside it, on its left.
   claim if succeeds { spans_are_exact(dish.steps, result.blocks) }
@@ -99,9 +107,10 @@ pub fn lay_out(dish: Recipe, wanted_width: Int, allowance: Budget = Budget {}) -
   claim if succeeds { are_apart(result.blocks) }
 
   arranged = panels.arrange(dish.steps)
-  wordings = wording.describe(dish, arranged)
-  title = title_of(dish.heading)
-  notes = notes_of(dish.heading)
+  wordings = wording.describe(dish, arranged, factor)
+  heading = scale.heading_of(dish.heading, factor)
+  title = title_of(heading)
+  notes = notes_of(heading)
 
   var width = wanted_width - 2 * margin
   for at, banner in [title, notes] + wordings.map(panel => panel.heading) {

@@ -1,9 +1,11 @@
-// prepcard [RECIPE] [-o CARD.svg] [--width PIXELS]
+// prepcard [RECIPE] [-o CARD.svg] [--width PIXELS] [--times N]
 import cli
 import io
 import system
+import unicode
 import ./card
 import ./draft { Mistake }
+import ./fraction { Fraction }
 import ./resolve
 import ./scale { TooManyDigits }
 import ./svg
@@ -16,13 +18,22 @@ data Options {
   recipe: cli.FileOrDash?,  // the recipe to read, or else standard input
   out: cli.File?,           // save the card here instead of printing it
   width: Width = 800,       // how wide the card is
+  times: Text?,             // scale the recipe by N
 }
 
 Options is cli.Cli {
-  recipe as "RECIPE", out as "-o --out FILE", width as "-w --width PIXELS"
+  recipe as "RECIPE", out as "-o --out FILE", width as "-w --width PIXELS", times as "--times N"
 }
 
 data Failure { exit_code: u8, message: Text }
+
+// Any kind of space counts as one, as it does in a recipe.
+fn read_number(option: Str, text: Str) -> Fraction {
+  fraction.parse(unicode.words(text).join(" ")) else fail Failure {
+    exit_code: 2,
+    message: "{option} needs a number above zero, such as 3, 0.5, 3/4 or 1½",
+  }
+}
 
 fn read_input(options: Options) -> Text {
   io.reader_or_stdin(options.recipe?.path()).read_all().into_text()
@@ -45,13 +56,14 @@ fn write_card(options: Options, text: Str, image: Str) {
 }
 
 fn run(options: Options) {
+  factor = if options.times is some(times) { read_number("--times", times) } else { fraction.one }
   text = read_input(options) catch io.Error(e) { fail Failure { exit_code: 2, message: "{e}" } }
   recipe = resolve.read_recipe(text) catch Mistake { line, message } {
     place = if line is some(number) { "line {number}: " } else { "" }
     fail Failure { exit_code: 1, message: place + message }
   }
 
-  page = card.lay_out(recipe, options.width) catch e {
+  page = card.lay_out(recipe, options.width, factor: factor) catch e {
     message = match e {
       TooDeep(_) => "too many steps follow one another to draw them"
       TooManyDigits { name } => "an amount of '{name}' has too many digits to work out exactly"

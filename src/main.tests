@@ -79,6 +79,56 @@ test "a card whose name can't be looked up is one that can't be written" with sc
   })
 }
 
+test "--times takes any number that a recipe does, and its form doesn't matter" with scenarios {
+  with_tool(() => {
+    scaled = run_command("tea --times 2½")
+    expect scaled.exit_code == 0 and scaled.stdout.contains(">12.5 g<")
+    expect scaled.stdout.contains(">Scaled × 2½. Numbers in notes and steps are not scaled.<")
+    for number in ["2.5", "2.50", "5/2", "'2 1/2'", "'2 ½'", "'2\u{a0}1/2'"] {
+      expect run_command("tea --times {number}") == scaled
+    }
+  })
+}
+
+test "a factor of one gives the same card as no option" with scenarios {
+  with_tool(() => {
+    recipe = tea.replace("5 g", "1500 g, 3 cups").replace("ingr", "makes: 3/2 l\ningr")
+    plain = run_command("", input: recipe)
+    expect plain.exit_code == 0
+    for number in ["1", "1.0", "3/3"] {
+      expect run_command("--times {number}", input: recipe) == plain
+    }
+  })
+}
+
+test "anything but a number above zero is a wrong option" with scenarios {
+  with_tool(() => {
+    for number in ["", "0", "0.0", "0/2", "1/0", "-2", "+2", "two", "2x", "1,5", "1e3", "2 kg"] {
+      expect run_command("tea '--times={number}'")
+        == refusal(2, "--times needs a number above zero, such as 3, 0.5, 3/4 or 1½")
+    }
+
+    expect run_command("tea --times").exit_code == 2
+  })
+}
+
+test "a recipe that doesn't add up gets the same message when it's scaled" with scenarios {
+  with_tool(() => {
+    recipe = tea.replace("5 g", "1500 g").replace("= leaves", "= 1200 g leaves")
+    for number in ["2", "1/3", "9223372036854775807"] {
+      expect run_command("--times {number}", input: recipe)
+        == refusal(1, "line 3: no step uses the last 300 g of 'leaves'")
+    }
+  })
+}
+
+test "a scaled amount with too many digits is refused" with scenarios {
+  with_tool(() => {
+    expect run_command("tea --times 9223372036854775807")
+      == refusal(1, "an amount of 'leaves' has too many digits to work out exactly")
+  })
+}
+
 const examples = embed "../examples/"
 
 test "every example fits the usual width" with scenarios {

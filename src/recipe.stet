@@ -103,7 +103,7 @@ pub spec fn Input.number(self) -> Ratio {
 pub spec fn adds_back(taken: [Input], stated: Amount) -> Bool {
   taken.size > 0
     and (every input in taken {
-      input is :portion(portion) and portion.amount.is_part_of(stated, portion.share)
+      input is :portion(portion) and portion.amount.is_multiple_of(stated, portion.share.value())
     })
     and (stated.may_be_repeated() or total(taken.map(input => input.share())).is_one())
     and (stated is not :unstated or taken.size == 1)

@@ -286,7 +286,7 @@ fn divide_ingredient(at: Size, listed: ListedIngredient, takers: [Taker]) -> Lis
   portions = divide(listed.line, name, total, asked).map(share => Input.portion(Portion {
     ingredient: at,
     share,
-    amount: whole.part(share) else fail too_fine(listed.line, name),
+    amount: whole.times(share) else fail too_fine(listed.line, name),
     has_mixed_units,
   }))
 
@@ -438,7 +438,7 @@ fn divide(line: Int, name: Str, total: Amount, asked: [Fraction?]) -> List<Fract
     message = match mismatch {
       :too_much => "the steps use more than {total.text()} of '{name}'; give each a share, or one 'rest of {name}'"
       :left_over(share) => {
-        left = total.part(share) else fail too_fine(line, name)
+        left = total.times(share) else fail too_fine(line, name)
         "no step uses the last {left.text()} of '{name}'"
       }
       :no_rest => "nothing is left for 'rest of {name}'"

@@ -1,23 +1,56 @@
-// Works out the amounts that a card shows.
+// Works out what a card shows when its recipe is scaled by a factor. One leaves it unscaled.
 import ./amount { Amount }
+import ./fraction { Fraction }
 import ./metric
-import ./recipe { Ingredient, Portion }
+import ./recipe { Heading, Ingredient, Portion }
 
-// An exact amount of this ingredient needs more than 64 bits.
+// An exact amount of this needs more than 64 bits.
 pub data TooManyDigits { name: Text }
 
 // What a row shows: its own amount, and that of all of its ingredient.
 pub data Amounts { part: Amount, total: Amount }
 
-pub fn amounts_of(ingredient: Ingredient, portion: Portion) -> Amounts {
-  amounts = Amounts { part: portion.amount, total: ingredient.amount }
-  if not portion.has_mixed_units { return amounts }
-  Amounts {
-    part: as_weighed(amounts.part) else fail TooManyDigits { name: ingredient.name },
-    total: as_weighed(amounts.total) else fail TooManyDigits { name: ingredient.name },
+pub fn amounts_of(ingredient: Ingredient, portion: Portion, factor: Fraction) -> Amounts {
+  exact_amounts(ingredient.amount, portion, factor)
+    else fail TooManyDigits { name: ingredient.name }
+}
+
+fn exact_amounts(stated: Amount, portion: Portion, factor: Fraction) -> Amounts? {
+  // An amount in words has one prefix, for its share and the factor together.
+  part = if stated is :measured(_) {
+    try portion.amount.times(factor)
+  } else {
+    try stated.times(try portion.share.times(factor))
   }
+
+  total = try stated.times(factor)
+  if factor.is_one() and not portion.has_mixed_units { return Amounts { part, total } }
+  Amounts { part: try as_weighed(part), total: try as_weighed(total) }
 }
 
 fn as_weighed(exact: Amount) -> Amount? {
   if exact is :measured(measure) { :measured(try metric.as_weighed(measure)) } else { exact }
+}
+
+pub fn note_of(ingredient: Ingredient, factor: Fraction) -> Text {
+  may_mislead = not factor.is_one() and ingredient.note.chars.any(amount.is_numeral)
+  if may_mislead { "{ingredient.note} [not scaled]" } else { ingredient.note }
+}
+
+pub fn heading_of(heading: Heading, factor: Fraction) -> Heading {
+  if factor.is_one() { return heading }
+  var scaled = heading
+  if heading.makes is some(makes) {
+    scaled.makes = (makes_of(makes, factor) else fail TooManyDigits { name: "makes:" }).text()
+  }
+
+  scaled.notes.insert(
+    0,
+    "Scaled × {factor.mixed_text()}. Numbers in notes and steps are not scaled.",
+  )
+  scaled
+}
+
+fn makes_of(makes: Str, factor: Fraction) -> Amount? {
+  as_weighed(try amount.parse(makes).times(factor))
 }

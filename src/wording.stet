@@ -1,5 +1,6 @@
 // Decides what each panel's heading and cells say.
 import ./amount { Amount }
+import ./fraction { Fraction }
 import ./panels { Panel, Subject }
 import ./passage { Passage }
 import ./recipe { Draw, Portion, Recipe }
@@ -23,7 +24,7 @@ pub spec fn describes(cells: [Content], panel: Panel) -> Bool {
     and every at, cell in cells { panel.subject(at) == cell.subject }
 }
 
-pub fn describe(recipe: Recipe, panels: [Panel]) -> List<Wording> {
+pub fn describe(recipe: Recipe, panels: [Panel], factor: Fraction = fraction.one) -> List<Wording> {
   claim if succeeds {
     result.size == panels.size and every at, panel in panels { describes(result[at].cells, panel) }
   }
@@ -42,7 +43,7 @@ pub fn describe(recipe: Recipe, panels: [Panel]) -> List<Wording> {
     }
 
     rows = panel.rows.map(row => match row {
-      :portion(portion) => describe_portion(recipe, portion)
+      :portion(portion) => describe_portion(recipe, portion, factor)
       :draw(draw) => describe_draw(recipe, draw, panel_of[draw.step])
     })
 
@@ -74,17 +75,18 @@ fn describe_uses(recipe: Recipe) -> List<List<Text>> {
   uses
 }
 
-fn describe_portion(recipe: Recipe, portion: Portion) -> Content {
+fn describe_portion(recipe: Recipe, portion: Portion, factor: Fraction) -> Content {
   ingredient = recipe.ingredients[portion.ingredient]
-  shown = scale.amounts_of(ingredient, portion)
+  shown = scale.amounts_of(ingredient, portion, factor)
+  note = scale.note_of(ingredient, factor)
   Content {
     subject: proof_only(:row(:portion(portion))),
     role: :ingredient,
     amount: Passage.of(:strong, shown.part.text()),
     words: if portion.share.is_one() {
-      name_whole(ingredient.name, ingredient.note)
+      name_whole(ingredient.name, note)
     } else {
-      name_part(ingredient.name, shown.total, ingredient.note)
+      name_part(ingredient.name, shown.total, note)
     },
   }
 }

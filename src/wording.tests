@@ -6,9 +6,9 @@ fn plain_text(words: Passage) -> Text {
 }
 
 // Lists each panel's heading, and then its cells.
-fn said(text: Str) -> List<List<Text>> {
+fn said(text: Str, factor: Fraction = fraction.one) -> List<List<Text>> {
   dish = resolve.read_recipe(text)
-  describe(dish, arranging.arrange(dish.steps)).map(panel => {
+  describe(dish, arranging.arrange(dish.steps), factor).map(panel => {
     cells = panel.cells.map(cell => "{plain_text(cell.amount)}|{plain_text(cell.words)}")
     [plain_text(panel.heading)] + cells
   })
@@ -165,6 +165,110 @@ test "a shared panel says where it goes, and its rows say where they're from" {
       ["[A] dough — make once: ⅔ for step 2, ⅓ for step 3", "1 kg|flour", "|1. knead hold back ⅓"],
       ["pie", "⅔ batch|[A] dough", "⅓ batch|[A] dough held back", "|2. roll", "|3. cover"],
     ]
+}
+
+const gratin = """
+  recipe: Macaroni gratin
+  ingredients:
+  butter: 500 g, cold
+  flour: 125 g
+  milk: 3 L
+  macaroni: 2 kg
+  crumbs: 1 cup, 60 g
+  salt: to taste
+  steps:
+  sauce = 1/4 of butter + flour + milk + salt: simmer 10 min
+  hold back 1/4 for the top
+  base = macaroni + rest of butter + sauce: toss
+  gratin = base + held sauce + crumbs: bake 25 min
+  """
+
+test "amounts and totals are scaled, and batches, notes and actions aren't" {
+  expect said(gratin, Fraction(5, 2)) == [
+    [
+      "[A] sauce — make once: ¾ for step 2, ¼ for step 3",
+      "312.5 g|butter (of 1.25 kg, cold)",
+      "312.5 g|flour",
+      "7.5 L|milk",
+      "to taste|salt",
+      "|1. simmer 10 min hold back ¼ for the top",
+    ],
+    [
+      "gratin",
+      "5 kg|macaroni",
+      "937.5 g|butter (of 1.25 kg, cold)",
+      "¾ batch|[A] sauce",
+      "¼ batch|[A] sauce held back",
+      "2½ cups|crumbs, 60 g [not scaled]",
+      "|2. toss",
+      "|3. bake 25 min",
+    ],
+  ]
+}
+
+test "nothing is rounded when a recipe is scaled down" {
+  expect said(
+    """
+      recipe: Pommes purée
+      ingredients:
+      potatoes: 5 kg, peeled
+      butter: 2.4 kg
+      cream: 1.5 L
+      yolks: 6
+      steps:
+      riced = potatoes: boil 25 min, and rice
+      puree = riced + 600 g butter + cream + yolks: beat smooth
+      finished = puree + rest of butter: mount
+      """,
+    Fraction(5, 12),
+  )[0][1..6]
+    == [
+      "2083⅓ g|potatoes, peeled",
+      "250 g|butter (of 1 kg)",
+      "625 ml|cream",
+      "2½|yolks",
+      "750 g|butter (of 1 kg)",
+    ]
+}
+
+test "an amount in words, or none, goes behind its share times the factor" {
+  expect said(
+    """
+      recipe: Trifle
+      ingredients:
+      sponge: 9 inch round
+      sherry: 4 fl oz
+      two eggs
+      cream: 600 mL
+      sugar: as needed, about 20 g
+      steps:
+      base = 1/2 of sponge + sherry: soak
+      custard = two eggs + cream + sugar: cook to 82 °C
+      layers = base + custard + 1/3 of sponge: layer
+      trifle = layers + rest of sponge: crumble on top
+      """,
+    Fraction(3, 1),
+  )[0][1..8]
+    == [
+      "1½ × 9 inch round|sponge",
+      "12 fl oz|sherry",
+      "3 ×|two eggs",
+      "1.8 l|cream",
+      "as needed|sugar, about 20 g [not scaled]",
+      "9 inch round|sponge",
+      "½ of 9 inch round|sponge",
+    ]
+}
+
+test "a part's note comes with the scaled total" {
+  (stated, factor, row) = each(
+    ("1 cup, 200 g", Fraction(3, 1), "1½ cups|oil (of 3 cups, 200 g [not scaled])"),
+    ("a jug, warm", Fraction(2, 1), "a jug|oil (of 2 × a jug, warm)"),
+    ("a jug, warm", Fraction(1, 2), "¼ of a jug|oil (of ½ of a jug, warm)"),
+  )
+  steps = "a = 1/2 of oil: x\nb = a + rest of oil: x"
+  expect said("recipe: Test\ningredients:\noil: {stated}\nsteps:\n{steps}", factor)[0][1..3]
+    == [row, row]
 }
 
 test "the letters don't run out" {

@@ -1,0 +1,40 @@
+fn making(makes: Text?) -> Heading { Heading { title: "Test", makes, notes: ["Heat to 190 °C."] } }
+
+test "'makes:' is scaled like an ingredient's amount" {
+  (makes, factor, shown) = each(
+    ("24 portions", Fraction(5, 2), "60 portions"),
+    ("24", Fraction(5, 12), "10"),
+    ("1 sheet", Fraction(5, 2), "2½ sheets"),
+    ("0.5 cup", Fraction(5, 1), "2.5 cups"),
+    ("750 mL", Fraction(3, 1), "2.25 l"),
+    ("2 large bowls", Fraction(3, 1), "3 × 2 large bowls"),
+    ("24 portions, small", Fraction(1, 2), "½ of 24 portions, small"),
+    ("as needed", Fraction(3, 1), "as needed"),
+  )
+  expect heading_of(making(makes), factor).makes == shown
+}
+
+test "'makes:' is refused if it has too many digits once it's scaled" {
+  expect heading_of(making("9223372036854775807"), Fraction(2, 1)) fails TooManyDigits {
+    name: "makes:",
+  }
+}
+
+test "a note that gives the factor comes before the chef's own" {
+  expect heading_of(making(none), Fraction(5, 12)) == Heading {
+    title: "Test",
+    makes: none,
+    notes: ["Scaled × 5/12. Numbers in notes and steps are not scaled.", "Heat to 190 °C."],
+  }
+}
+
+fn noted(note: Text, factor: Fraction) -> Text {
+  note_of(Ingredient { name: "00 flour", amount: amount.parse("1 kg"), note }, factor)
+}
+
+test "only a note with a numeral is marked, and only on a scaled card" {
+  note = each("200 g", "in ½ cm dice", "⅕ of a bag", "２ bags", "٢")
+  expect noted(note, Fraction(2, 1)) == "{note} [not scaled]" and noted(note, fraction.one) == note
+  plain = each("", "cold", "plus one yolk")
+  expect noted(plain, Fraction(2, 1)) == plain
+}
