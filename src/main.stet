@@ -1,13 +1,13 @@
-// prepcard [RECIPE] [-o CARD.svg] [--width PIXELS] [--times N]
+// prepcard [RECIPE] [-o CARD.svg] [--width PIXELS] [--times N | --makes N]
 import cli
 import io
 import system
 import unicode
-import ./card
+import ./card { Card }
 import ./draft { Mistake }
 import ./fraction { Fraction }
 import ./resolve
-import ./scale { TooManyDigits }
+import ./scale { Request }
 import ./svg
 
 // The bound keeps the layout's sums far inside an Int.
@@ -19,13 +19,27 @@ data Options {
   out: cli.File?,           // save the card here instead of printing it
   width: Width = 800,       // how wide the card is
   times: Text?,             // scale the recipe by N
+  makes: Text?,             // scale the recipe so that it makes N
 }
 
 Options is cli.Cli {
-  recipe as "RECIPE", out as "-o --out FILE", width as "-w --width PIXELS", times as "--times N"
+  recipe as "RECIPE",
+  out as "-o --out FILE",
+  width as "-w --width PIXELS",
+  times as "--times N",
+  makes as "--makes N"
 }
 
 data Failure { exit_code: u8, message: Text }
+
+fn read_request(options: Options) -> Request {
+  match (options.times, options.makes) {
+    (none, none) => :times(fraction.one)
+    (some(times), none) => :times(read_number("--times", times))
+    (none, some(makes)) => :makes(read_number("--makes", makes))
+    else => fail Failure { exit_code: 2, message: "give --times or --makes, but not both" }
+  }
+}
 
 // Any kind of space counts as one, as it does in a recipe.
 fn read_number(option: Str, text: Str) -> Fraction {
@@ -55,21 +69,19 @@ fn write_card(options: Options, text: Str, image: Str) {
   io.save_or_print(options.out?.path(), add => add(image))
 }
 
+fn make_card(text: Str, width: Width, request: Request) -> Card {
+  recipe = resolve.read_recipe(text)
+  card.lay_out(recipe, width, factor: scale.factor_of(request, recipe.heading)) catch TooDeep {} {
+    fail Mistake { line: none, message: "too many steps follow one another to draw them" }
+  }
+}
+
 fn run(options: Options) {
-  factor = if options.times is some(times) { read_number("--times", times) } else { fraction.one }
+  request = read_request(options)
   text = read_input(options) catch io.Error(e) { fail Failure { exit_code: 2, message: "{e}" } }
-  recipe = resolve.read_recipe(text) catch Mistake { line, message } {
+  page = make_card(text, options.width, request) catch Mistake { line, message } {
     place = if line is some(number) { "line {number}: " } else { "" }
     fail Failure { exit_code: 1, message: place + message }
-  }
-
-  page = card.lay_out(recipe, options.width, factor: factor) catch e {
-    message = match e {
-      TooDeep(_) => "too many steps follow one another to draw them"
-      TooManyDigits { name } => "an amount of '{name}' has too many digits to work out exactly"
-    }
-
-    fail Failure { exit_code: 1, message }
   }
 
   write_card(options, text, svg.draw(page)) catch io.Error(e) {

@@ -90,33 +90,62 @@ test "--times takes any number that a recipe does, and its form doesn't matter" 
   })
 }
 
+fn tea_for(makes: Str) -> Text { tea.replace("ingredients:", "makes: {makes}\ningredients:") }
+
+test "--makes scales by its number over the recipe's" with scenarios {
+  with_tool(() => {
+    scaled = run_command("--makes 60", input: tea_for("24 portions"))
+    expect scaled.stdout.contains("makes 60 portions<")
+    expect scaled == run_command("--times 2½", input: tea_for("24 portions"))
+  })
+}
+
+test "--makes suggests --times if there's no number to divide by" with scenarios {
+  with_tool(() => {
+    expect run_command("tea --makes 6")
+      == refusal(1, "--makes needs a line 'makes:'; use --times instead")
+    for makes in ["2 large bowls", "4-6", "a pot", "as needed"] {
+      expect run_command("--makes 2", input: tea_for(makes)) == refusal(
+        1,
+        "--makes can't scale '{makes}', as that isn't one number and a unit; use --times instead",
+      )
+    }
+  })
+}
+
 test "a factor of one gives the same card as no option" with scenarios {
   with_tool(() => {
-    recipe = tea.replace("5 g", "1500 g, 3 cups").replace("ingr", "makes: 3/2 l\ningr")
+    recipe = tea_for("3/2 l").replace("5 g", "1500 g, 3 cups")
     plain = run_command("", input: recipe)
     expect plain.exit_code == 0
     for number in ["1", "1.0", "3/3"] {
       expect run_command("--times {number}", input: recipe) == plain
     }
+
+    expect run_command("--makes 1.5", input: recipe) == plain
   })
 }
 
 test "anything but a number above zero is a wrong option" with scenarios {
   with_tool(() => {
     for number in ["", "0", "0.0", "0/2", "1/0", "-2", "+2", "two", "2x", "1,5", "1e3", "2 kg"] {
-      expect run_command("tea '--times={number}'")
-        == refusal(2, "--times needs a number above zero, such as 3, 0.5, 3/4 or 1½")
+      for option in ["--times", "--makes"] {
+        expect run_command("tea '{option}={number}'")
+          == refusal(2, "{option} needs a number above zero, such as 3, 0.5, 3/4 or 1½")
+      }
     }
 
     expect run_command("tea --times").exit_code == 2
+    expect run_command("tea --times 1 --makes 1")
+      == refusal(2, "give --times or --makes, but not both")
   })
 }
 
 test "a recipe that doesn't add up gets the same message when it's scaled" with scenarios {
   with_tool(() => {
     recipe = tea.replace("5 g", "1500 g").replace("= leaves", "= 1200 g leaves")
-    for number in ["2", "1/3", "9223372036854775807"] {
-      expect run_command("--times {number}", input: recipe)
+    for option in ["--times 2", "--times 1/3", "--times 9223372036854775807", "--makes 2"] {
+      expect run_command(option, input: recipe)
         == refusal(1, "line 3: no step uses the last 300 g of 'leaves'")
     }
   })
@@ -126,6 +155,8 @@ test "a scaled amount with too many digits is refused" with scenarios {
   with_tool(() => {
     expect run_command("tea --times 9223372036854775807")
       == refusal(1, "an amount of 'leaves' has too many digits to work out exactly")
+    expect run_command("--makes 9223372036854775807", input: tea_for("1/2"))
+      == refusal(1, "an amount of 'makes:' has too many digits to work out exactly")
   })
 }
 

@@ -15,8 +15,9 @@ test "'makes:' is scaled like an ingredient's amount" {
 }
 
 test "'makes:' is refused if it has too many digits once it's scaled" {
-  expect heading_of(making("9223372036854775807"), Fraction(2, 1)) fails TooManyDigits {
-    name: "makes:",
+  expect heading_of(making("9223372036854775807"), Fraction(2, 1)) fails Mistake {
+    message: "an amount of 'makes:' has too many digits to work out exactly",
+    ..,
   }
 }
 
@@ -37,4 +38,14 @@ test "only a note with a numeral is marked, and only on a scaled card" {
   expect noted(note, Fraction(2, 1)) == "{note} [not scaled]" and noted(note, fraction.one) == note
   plain = each("", "cold", "plus one yolk")
   expect noted(plain, Fraction(2, 1)) == plain
+}
+
+test "--makes divides by the number in 'makes:', whatever its unit" {
+  (makes, wanted, factor) = each(
+    ("24 portions", 60, Fraction(5, 2)),
+    ("24", 10, Fraction(5, 12)),
+    ("1.5 l", 6, Fraction(4, 1)),
+    ("2½ fl oz", 5, Fraction(2, 1)),
+  )
+  expect factor_of(:makes(Fraction(wanted, 1)), making(makes)) == factor
 }
