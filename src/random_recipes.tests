@@ -15,6 +15,8 @@ pub data Model {
   notes: List<Text>,
   portions: List<Use>,
   asked_in_decimals: Set<Int>,  // The ingredients of which some step takes a decimal amount.
+  mixes_units: Bool,
+  asked_in_other_units: Set<Int>,
   draws: List<Use>,
   held_back: Map<Int, (Int, Int)>,  // The share that a step holds back, whether or not it's used.
   actions: List<Text>,
@@ -25,6 +27,22 @@ const verbs: List<Text> = ["stir", "until", "WWWWW", "caramelize", "a", "sauté"
 const worded: List<Text> = ["2-3 cloves", "1 lb 4 oz", "1,5 kg", "a good handful or two"]
 const open: List<Text> = ["to taste", "as needed"]
 const notes: List<Text> = ["", "", "cold", "200 g", "plus one yolk", "soft, in 2 cm dice"]
+const weight_units: List<Text> = ["g", "kg"]
+const volume_units: List<Text> = ["ml", "mL", "l", "L"]
+
+fn units_like(unit: Str) -> List<Text> {
+  if weight_units.has(unit) {
+    weight_units
+  } else if volume_units.has(unit) {
+    volume_units
+  } else {
+    []
+  }
+}
+
+fn size_of(unit: Str) -> Int {
+  if unit is "kg" | "l" | "L" { 1000 } else { 1 }
+}
 
 fn pick(edit rng: random.Rng, texts: [Text]) -> Text { texts[rng.below(texts.size)] }
 
@@ -40,6 +58,14 @@ fn random_amount(edit rng: random.Rng, taker_count: Int) -> Stated {
     _ if taker_count == 1 and rng.chance(0.5) => :open("")
     else => :open(pick(edit rng, open))
   }
+}
+
+fn random_metric(edit rng: random.Rng) -> Stated {
+  :measured(Quantity {
+    top: rng.between(1, 30) * if rng.chance(0.5) { 125 } else { 1 },
+    bottom: rng.between(1, 4),
+    unit: pick(edit rng, weight_units + volume_units),
+  })
 }
 
 // Shares `source` among up to three of the steps from `first` up to `end`. `first` always gets some
@@ -81,13 +107,16 @@ fn Model.add_draws(edit self, edit rng: random.Rng, step: Int, step_count: Int) 
   @draws.append(draws)
 }
 
-pub fn random_recipe(seed: u32, step_count: Size) -> Model {
+// With `mixes_units`, ingredients are listed in every metric unit, and steps ask in any other.
+pub fn random_recipe(seed: u32, step_count: Size, mixes_units: Bool = false) -> Model {
   var rng = random.new(seed)
   var model = Model {
     stated: [],
     notes: [],
     portions: [],
     asked_in_decimals: Set(),
+    mixes_units,
+    asked_in_other_units: Set(),
     draws: [],
     held_back: Map(),
     actions: [],
@@ -99,7 +128,10 @@ pub fn random_recipe(seed: u32, step_count: Size) -> Model {
     least = if model.draws.any(draw => draw.step == step) { 0 } else { 1 }
     for _ in 0..rng.between(least, 3) {
       uses = share_out(edit rng, model.stated.size, step, step_count, true)
-      model.stated.push(random_amount(edit rng, uses.size))
+      is_metric = mixes_units and rng.chance(0.4)
+      model.stated.push(
+        if is_metric { random_metric(edit rng) } else { random_amount(edit rng, uses.size) }
+      )
       model.portions.append(uses)
     }
 
@@ -143,7 +175,12 @@ fn Model.write_portion(edit self, edit rng: random.Rng, use: Use) -> Text {
   if use.weight == use.of or @stated[use.source] is :open(_) { return name }
   if is_first(use, @portions) and rng.chance(0.5) { return "rest of {name}" }
   if @stated[use.source] is :measured(all) and rng.chance(0.5) {
-    part = Quantity { ..all.part(use), is_decimal: rng.chance(0.5) }
+    var part = Quantity { ..all.part(use), is_decimal: rng.chance(0.5) }
+    if @mixes_units and rng.choice(units_like(all.unit)) is some(unit) and unit != all.unit {
+      part = part.in_unit(unit)
+      @asked_in_other_units.add(use.source)
+    }
+
     if part.decimal() is not none { @asked_in_decimals.add(use.source) }
     "{write_quantity(edit rng, part)} {name}"
   } else {
@@ -213,23 +250,65 @@ fn Quantity.shown(self) -> Text {
   "{number} {@counted_unit()}".trim()
 }
 
+fn Quantity.in_unit(self, unit: Str) -> Quantity {
+  Quantity { ..self, top: @top * size_of(@unit), bottom: @bottom * size_of(unit), unit }
+}
+
+// The metric rule, in the ticket's words.
+fn Quantity.as_weighed(self) -> Quantity {
+  if units_like(@unit).is_empty() { return self }
+  (small, large) = if weight_units.has(@unit) { ("g", "kg") } else { ("ml", "l") }
+  grams = @in_unit(small)
+  unit = if grams.top % grams.bottom == 0 and grams.top / grams.bottom >= 1000 {
+    large
+  } else {
+    small
+  }
+
+  Quantity {
+    ..@in_unit(if size_of(unit) == size_of(@unit) { @unit } else { unit }),
+    is_decimal: true,
+  }
+}
+
+pub data Factor { top: Int = 1, bottom: Int = 1 }
+
+fn Factor.in_front_of(self, words: Str) -> Text {
+  if @top == @bottom { return words }
+  "{mixed_number(@top, @bottom)} {if @top > @bottom { "×" } else { "of" }} {words}".trim()
+}
+
+fn Model.scaled(self, ingredient: Int, quantity: Quantity, factor: Factor) -> Text {
+  exact = Quantity {
+    ..quantity,
+    top: quantity.top * factor.top,
+    bottom: quantity.bottom * factor.bottom,
+  }
+
+  is_weighed = factor.top != factor.bottom or @asked_in_other_units.has(ingredient)
+  if is_weighed { exact.as_weighed().shown() } else { exact.shown() }
+}
+
 // The amount and the words that a portion's row should show. A note is about all of an ingredient,
 // so it only ever comes with the stated amount.
-pub fn Model.portion_row(self, use: Use) -> (Text, Text) {
+pub fn Model.portion_row(self, use: Use, factor: Factor) -> (Text, Text) {
   name = "i{use.source}"
-  note = @note_of(use.source)
+  var note = @note_of(use.source)
+  if factor.top != factor.bottom and note.has('2') { note.add(" [not scaled]") }
   is_divided = use.weight < use.of
   match @stated[use.source] {
     :measured(all) if is_divided => {
       is_decimal = all.is_decimal or @asked_in_decimals.has(use.source)
-      (Quantity { ..all.part(use), is_decimal }.shown(), "{name} (of {all.shown()}{note})")
+      part = @scaled(use.source, Quantity { ..all.part(use), is_decimal }, factor)
+      (part, "{name} (of {@scaled(use.source, all, factor)}{note})")
     }
-    :measured(all) => (all.shown(), name + note)
+    :measured(all) => (@scaled(use.source, all, factor), name + note)
     :worded(words) if is_divided => (
-      "{mixed_number(use.weight, use.of)} of {words}",
-      if note.is_empty() { name } else { "{name} (of {words}{note})" },
+      Factor { top: use.weight * factor.top, bottom: use.of * factor.bottom }.in_front_of(words),
+      if note.is_empty() { name } else { "{name} (of {factor.in_front_of(words)}{note})" },
     )
-    :worded(words) | :open(words) => (words, name + note)
+    :worded(words) => (factor.in_front_of(words), name + note)
+    :open(words) => (if words.is_empty() { factor.in_front_of("") } else { words }, name + note)
   }
 }
 

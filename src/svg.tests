@@ -1,9 +1,11 @@
 // These tests read the rules back from the finished image, by where its boxes and its text are.
 import ./card { Area, lay_out }
-import ./random_recipes { Model, Use, mixed_number, random_recipe, signs }
+import ./fraction { Fraction }
+import ./random_recipes { Factor, Model, Use, mixed_number, random_recipe, signs }
 import ./resolve
 
 type StepCount = Int where 1 <= it <= 9
+type Small = Int where 1 <= it <= 12
 
 // `words` has all of a box's text but its amount, and `inks` has the room that each line takes.
 data Drawn { area: Area, amount: Text, words: List<Text>, inks: List<Area> }
@@ -57,8 +59,8 @@ fn read_box(group: Str) -> Drawn {
   Drawn { area, amount: amount.join(" "), words, inks }
 }
 
-fn image_of(model: Model, width: Int) -> Text {
-  draw(lay_out(resolve.read_recipe(model.text), width))
+fn image_of(model: Model, width: Int, factor: Factor = Factor {}) -> Text {
+  draw(lay_out(resolve.read_recipe(model.text), width, factor: Fraction(factor.top, factor.bottom)))
 }
 
 fn boxes_in(image: Str) -> List<Drawn> {
@@ -111,24 +113,72 @@ test "the random recipes have every kind of amount, and every way to take one" {
   )
   expect models.any(model => model.text.contains(phrase))
 
+  mixed = List.filled_by(100, seed => random_recipe(u32(seed), 6, mixes_units: true))
+  expect mixed.any(model => model.asked_in_other_units.size > 0)
+
   // Some part is set aside.
   expect models.any(model => model.held_back.size > model.draws.count(use => use.is_held))
 }
 
-test "each step is drawn once, beside exactly what has gone into it" (seed: u32, steps: StepCount) {
-  model = random_recipe(seed, steps)
-  boxes = boxes_in(image_of(model, 800))
-  for step in 0..steps {
+fn expect_steps_beside_their_rows(model: Model, factor: Factor) {
+  boxes = boxes_in(image_of(model, 800, factor))
+  for step in 0..model.actions.size {
     portions = model.portions.filter(use => model.merges_into(use.step, step))
     draws =
       model.draws.filter(use => model.is_shared(use.source) and model.merges_into(use.step, step))
-    expected = portions.map(use => model.portion_row(use)) + draws.map(use => draw_row(model, use))
+    expected =
+      portions.map(use => model.portion_row(use, factor)) + draws.map(use => draw_row(model, use))
     box = step_box(boxes, step)
     expect rows_beside(boxes, box.area) == expected.sorted()
     held = model.held_back.get(step)
       .map(share => " hold back {mixed_number(share.0, share.1)} for later")
     expect box.words[1..].join(" ") == model.actions[step] + (held else "")
   }
+}
+
+test "each step is drawn once, beside exactly what has gone into it" (seed: u32, steps: StepCount) {
+  expect_steps_beside_their_rows(random_recipe(seed, steps), Factor {})
+}
+
+test "steps may take other metric units" (seed: u32, steps: StepCount) {
+  expect_steps_beside_their_rows(random_recipe(seed, steps, mixes_units: true), Factor {})
+}
+
+test "every row is scaled by the one factor" (
+  seed: u32,
+  steps: StepCount,
+  top: Small,
+  bottom: Small,
+) {
+  expect_steps_beside_their_rows(random_recipe(seed, steps, mixes_units: true), Factor {
+    top,
+    bottom,
+  })
+}
+
+// Gives each box's first word, and says which others are level with it.
+fn outline_of(boxes: [Drawn]) -> List<(Text, List<Bool>)> {
+  boxes.map(
+    box => (
+      Text(box.words[0]),
+      boxes.map(
+        other => other.area.y < box.area.y + box.area.height
+          and box.area.y < other.area.y + other.area.height
+      ),
+    )
+  )
+}
+
+test "scaling moves no row, span or panel" (
+  seed: u32,
+  steps: StepCount,
+  top: Small,
+  bottom: Small,
+) {
+  model = random_recipe(seed, steps, mixes_units: true)
+  scaled = boxes_in(image_of(model, 800, Factor { top, bottom }))
+  banners = if top == bottom { 1 } else { 2 }
+  expect outline_of(scaled[banners..]) == outline_of(boxes_in(image_of(model, 800))[1..])
 }
 
 // Every amount on a random card is a whole number of these parts. Its bottom is a stated one, which
@@ -233,6 +283,11 @@ fn expect_text_in_its_boxes(image: Str) {
 
 test "text stays in its box, and nothing overlaps" (seed: u32, steps: StepCount, width: u8) {
   expect_text_in_its_boxes(image_of(random_recipe(seed, steps), 1 + 5 * Int(width)))
+}
+
+test "a scaled card's text stays in its box" (seed: u32, top: Small, bottom: Small, width: u8) {
+  model = random_recipe(seed, 5, mixes_units: true)
+  expect_text_in_its_boxes(image_of(model, 1 + 5 * Int(width), Factor { top, bottom }))
 }
 
 // Each word in capitals is a place where the chef writes something that has to be on the card.

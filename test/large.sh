@@ -53,6 +53,10 @@ shared 10000 | "$PROGRAM" -o card.svg 2> err
 expect_count 10000 'make once'
 expect_count 10000 '>1/10000 kg<'
 
+shared 10000 | "$PROGRAM" --times 2½ -o card.svg 2> err
+[ ! -s err ]
+expect_count 10000 '>0.25 g<'
+
 wordy 1000 | "$PROGRAM" -w 150000 -o card.svg 2> err
 expect_count 1002 '<g>'
 grep -q 'the card may not be the shortest' err
@@ -77,6 +81,9 @@ for place in $places "$(echo "$places" | tr ' ' '|')"; do
   timeout 20 "$PROGRAM" long -o card.svg 2> err || { echo "long text in $place failed"; exit 1; }
   [ ! -s err ]
 done
+
+timeout 20 "$PROGRAM" long --times 3 -o card.svg 2> err
+[ ! -s err ]
 
 code=0
 chain 5000 | "$PROGRAM" > out 2> err || code=$?
