@@ -1,6 +1,7 @@
 // The only units that convert, and which of them an amount is shown in.
 import ./amount { Measure }
 import ./fraction { Fraction, Positive }
+import ./ratio { Ratio }
 
 table Kind | small_unit: Str | large_unit: Str {
   weight   | "g"             | "kg"
@@ -18,9 +19,32 @@ table unit_of(spelling: Str) -> Unit? {
   _            => none
 }
 
+// Claims go by these, and not by `unit_of`, so that a slip there shows up.
+pub spec fn is_weight(unit: Str) -> Bool { unit == "g" or unit == "kg" }
+
+pub spec fn is_volume(unit: Str) -> Bool {
+  unit == "ml" or unit == "mL" or unit == "l" or unit == "L"
+}
+
+pub spec fn convert(first: Str, second: Str) -> Bool {
+  (is_weight(first) and is_weight(second)) or (is_volume(first) and is_volume(second))
+}
+
+pub spec fn size_of(unit: Str) -> Ratio {
+  Ratio { top: if unit == "kg" or unit == "l" or unit == "L" { 1000 } else { 1 }, bottom: 1 }
+}
+
+// How much there is, in grams, in milliliters or else in the measure's own unit.
+pub spec fn quantity(measure: Measure) -> Ratio {
+  measure.number.value().times(size_of(measure.unit))
+}
+
 // Says how many of `to` make one of `from`. Returns none unless both are weights or both are
 // volumes.
 pub fn rate(from: Str, to: Str) -> Fraction? {
+  claim (result is not none) == convert(from, to)
+  claim if result is some(found) { size_of(to).times(found.value()).equals(size_of(from)) }
+
   (given, wanted) = (try unit_of(from), try unit_of(to))
   if given.kind == wanted.kind { Fraction(given.size, wanted.size) } else { none }
 }
@@ -28,6 +52,11 @@ pub fn rate(from: Str, to: Str) -> Fraction? {
 // Writes a metric amount as a scale or a jug shows it, and leaves any other alone. Returns none if
 // the exact answer needs more than 64 bits.
 pub fn as_weighed(measure: Measure) -> Measure? {
+  claim if result is some(shown) {
+    (shown.unit == measure.unit or convert(shown.unit, measure.unit))
+      and quantity(shown).equals(quantity(measure))
+  }
+
   listed = unit_of(measure.unit) else return measure
   (unit, size) = if suits_large_unit(measure.number, listed) {
     (listed.kind.large_unit, 1000)

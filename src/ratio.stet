@@ -77,6 +77,29 @@ pub proof fn same_share_of(
   prove all.times(other_share).equals(all.times(share))
 }
 
+// A share of a share is one share of all of it.
+pub proof fn times_in_turn(all: Ratio, first: Ratio, part: Ratio, second: Ratio, both: Ratio) {
+  require all.bottom > 0, first.bottom > 0, second.bottom > 0
+  require part.equals(all.times(first)), both.equals(first.times(second))
+  claim part.times(second).equals(all.times(both))
+
+  prove part.times(second).equals(all.times(first).times(second))
+  prove all.times(both).equals(all.times(first).times(second))
+
+  both_equal(part.times(second), all.times(both), all.times(first).times(second))
+}
+
+// A share is the same whatever the size of the unit.
+pub proof fn in_any_unit(all: Ratio, share: Ratio, part: Ratio, size: Ratio) {
+  require size.bottom > 0, part.equals(all.times(share))
+  claim part.times(size).equals(all.times(size).times(share))
+}
+
+pub proof fn both_equal(first: Ratio, second: Ratio, common: Ratio) {
+  require first.equals(common), second.equals(common)
+  claim first.equals(second)
+}
+
 proof fn distributes(all: Ratio, part: Ratio, share: Ratio, other_part: Ratio, other_share: Ratio) {
   require all.bottom > 0, share.bottom > 0, other_share.bottom > 0
   require part.equals(all.times(share)), other_part.equals(all.times(other_share))

@@ -234,9 +234,12 @@ spec fn is_as_asked(input: Input, ask: Ask) -> Bool {
     :share(share) => input.share().equals(share.value())
     :measured(wanted) => input is :portion(portion)
       and portion.amount is :measured(part)
-      and part.has_unit(wanted.unit)
-      and amount.are_one_unit(part.unit, wanted.unit)
-      and input.number().equals(wanted.number.value())
+      and ((part.has_unit(wanted.unit) and amount.are_one_unit(part.unit, wanted.unit))
+        or metric.convert(part.unit, wanted.unit))
+      and metric.quantity(part).equals(metric.quantity(wanted))
+      // A weight is never taken for a volume, nor either of them for anything else.
+      and metric.is_weight(part.unit) == metric.is_weight(wanted.unit)
+      and metric.is_volume(part.unit) == metric.is_volume(wanted.unit)
     :all | :held | :rest => true
   }
 }
@@ -302,12 +305,18 @@ fn divide_ingredient(at: Size, listed: ListedIngredient, takers: [Taker]) -> Lis
 
   prove every index, taker in takers { is_as_asked(portions[index], taker.ask) } by {
     if taker.ask is :measured(wanted) and total is :measured(all) and asked[index] is some(share) {
-      ratio.same_share_of(
+      ratio.in_any_unit(
         all.number.value(),
-        share.value(),
-        wanted.number.value(),
         portions[index].share(),
         portions[index].number(),
+        metric.size_of(all.unit),
+      )
+      ratio.same_share_of(
+        metric.quantity(all),
+        share.value(),
+        metric.quantity(wanted),
+        portions[index].share(),
+        portions[index].number().times(metric.size_of(all.unit)),
       )
     }
   }
@@ -319,9 +328,9 @@ fn divide_ingredient(at: Size, listed: ListedIngredient, takers: [Taker]) -> Lis
 fn share_of_ingredient(name: Str, total: Amount, taker: Taker) -> Fraction? {
   claim if succeeds and taker.ask is :measured(wanted) {
     total is :measured(all)
-      and all.has_unit(wanted.unit)
+      and (all.has_unit(wanted.unit) or metric.convert(all.unit, wanted.unit))
       and result is some(share)
-      and wanted.number.value().equals(all.number.value().times(share.value()))
+      and metric.quantity(wanted).equals(metric.quantity(all).times(share.value()))
   }
 
   line = taker.line
@@ -349,7 +358,23 @@ fn share_of_ingredient(name: Str, total: Amount, taker: Taker) -> Fraction? {
         }
       }
 
-      wanted.number.times(rate)?.over(all.number) else fail too_fine(line, name)
+      converted = wanted.number.times(rate) else fail too_fine(line, name)
+      share = converted.over(all.number) else fail too_fine(line, name)
+      spec size = metric.size_of(all.unit)
+      proof ratio.times_in_turn(
+        wanted.number.value(),
+        rate.value(),
+        converted.value(),
+        size,
+        metric.size_of(wanted.unit),
+      )
+      proof ratio.in_any_unit(all.number.value(), share.value(), converted.value(), size)
+      proof ratio.both_equal(
+        metric.quantity(wanted),
+        metric.quantity(all).times(share.value()),
+        converted.value().times(size),
+      )
+      share
     }
   }
 }

@@ -42,15 +42,24 @@ pub fn describe(recipe: Recipe, panels: [Panel], factor: Fraction = fraction.one
       heading.add(:strong, recipe.steps[panel.step].name)
     }
 
-    rows = panel.rows.map(row => match row {
-      :portion(portion) => describe_portion(recipe, portion, factor)
-      :draw(draw) => describe_draw(recipe, draw, panel_of[draw.step])
-    })
-
-    steps = panel.spans.map(span => describe_step(recipe, span.step))
-
-    Wording { heading, cells: rows + steps }
+    Wording { heading, cells: describe_cells(recipe, panel, panel_of, factor) }
   })
+}
+
+fn describe_cells(
+  recipe: Recipe,
+  panel: Panel,
+  panel_of: Map<Size, Int>,
+  factor: Fraction,
+) -> List<Content> {
+  claim if succeeds { describes(result, panel) }
+
+  rows = panel.rows.map(row => match row {
+    :portion(portion) => describe_portion(recipe, portion, factor)
+    :draw(draw) => describe_draw(recipe, draw, panel_of[draw.step])
+  })
+
+  rows + panel.spans.map(span => describe_step(recipe, span.step))
 }
 
 // Without its brackets, "A béchamel" would read as a phrase.
