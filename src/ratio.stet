@@ -112,6 +112,11 @@ pub spec fn reads_as(text: [u8], number: Ratio) -> Bool {
     and found.equals(number)
 }
 
+pub proof fn reads_the_same(text: [u8], number: Ratio, other: Ratio) {
+  require number.equals(other)
+  claim if reads_as(text, number) { reads_as(text, other) }
+}
+
 // Reads 3, 0.35, 1½, 5/12 or 2 5/12, where that space is a no-break space.
 pub spec fn number_in(text: [u8]) -> Ratio? {
   end = end_of_digits(text)

@@ -3,7 +3,8 @@ import ./amount { Amount }
 import ./draft { Mistake }
 import ./fraction { Fraction }
 import ./metric
-import ./recipe { Heading, Ingredient, Portion }
+import ./ratio { Ratio }
+import ./recipe { Heading, Ingredient, Portion, Recipe, taken_from }
 
 // The chef asks for a factor, or for how many the recipe should make.
 pub type Request = times(Fraction) | makes(Fraction)
@@ -33,25 +34,64 @@ fn too_many_digits(name: Str) -> Mistake {
 // What a row shows: its own amount, and that of all of its ingredient.
 pub data Amounts { part: Amount, total: Amount }
 
+// Says that `shown` is exactly `exact` times that number, in its own unit or in one that converts.
+spec fn is_scaled(shown: Amount, exact: Amount, multiple: Ratio) -> Bool {
+  :measured(all) = exact else return shown.is_multiple_of(exact, multiple)
+  shown is :measured(measure)
+    and (measure.unit == all.unit or metric.convert(measure.unit, all.unit))
+    and metric.quantity(measure).equals(metric.quantity(all).times(multiple))
+}
+
+spec fn Amounts.are_scaled(self, stated: Amount, portion: Portion, factor: Ratio) -> Bool {
+  is_scaled(@total, stated, factor)
+    and if stated is :measured(_) {
+      is_scaled(@part, portion.amount, factor)
+    } else {
+      @part.is_multiple_of(stated, portion.share.value().times(factor))
+    }
+}
+
 pub fn amounts_of(ingredient: Ingredient, portion: Portion, factor: Fraction) -> Amounts {
+  claim if succeeds {
+    result.are_scaled(ingredient.amount, portion, factor.value())
+  }
+
   exact_amounts(ingredient.amount, portion, factor) else fail too_many_digits(ingredient.name)
 }
 
 fn exact_amounts(stated: Amount, portion: Portion, factor: Fraction) -> Amounts? {
+  claim if result is some(amounts) { amounts.are_scaled(stated, portion, factor.value()) }
+
+  is_weighed = not factor.is_one() or portion.has_mixed_units
+
   // An amount in words has one prefix, for its share and the factor together.
   part = if stated is :measured(_) {
-    try portion.amount.times(factor)
+    try scaled(portion.amount, factor, is_weighed)
   } else {
-    try stated.times(try portion.share.times(factor))
+    multiple = try portion.share.times(factor)
+    prefixed = try stated.times(multiple)
+    proof amount.same_prefix(
+      prefixed,
+      stated,
+      multiple.value(),
+      portion.share.value().times(factor.value()),
+    )
+    prefixed
   }
 
-  total = try stated.times(factor)
-  if factor.is_one() and not portion.has_mixed_units { return Amounts { part, total } }
-  Amounts { part: try as_weighed(part), total: try as_weighed(total) }
+  Amounts { part, total: try scaled(stated, factor, is_weighed) }
 }
 
-fn as_weighed(exact: Amount) -> Amount? {
-  if exact is :measured(measure) { :measured(try metric.as_weighed(measure)) } else { exact }
+// `is_weighed` says that a metric amount goes into the unit that suits its size.
+fn scaled(exact: Amount, factor: Fraction, is_weighed: Bool) -> Amount? {
+  claim if result is some(shown) { is_scaled(shown, exact, factor.value()) }
+
+  product = try exact.times(factor)
+  if is_weighed and product is :measured(measure) {
+    :measured(try metric.as_weighed(measure))
+  } else {
+    product
+  }
 }
 
 pub fn note_of(ingredient: Ingredient, factor: Fraction) -> Text {
@@ -61,18 +101,63 @@ pub fn note_of(ingredient: Ingredient, factor: Fraction) -> Text {
 
 pub fn heading_of(heading: Heading, factor: Fraction) -> Heading {
   if factor.is_one() { return heading }
-  var scaled = heading
+  var shown = heading
   if heading.makes is some(makes) {
-    scaled.makes = (makes_of(makes, factor) else fail too_many_digits("makes:")).text()
+    made = scaled(amount.parse(makes), factor, is_weighed: true) else fail too_many_digits("makes:")
+    shown.makes = made.text()
   }
 
-  scaled.notes.insert(
-    0,
-    "Scaled × {factor.mixed_text()}. Numbers in notes and steps are not scaled.",
-  )
-  scaled
+  note = "Scaled × {factor.mixed_text()}. Numbers in notes and steps are not scaled."
+  shown.notes.insert(0, note)
+  shown
 }
 
-fn makes_of(makes: Str, factor: Fraction) -> Amount? {
-  as_weighed(try amount.parse(makes).times(factor))
+spec fn quantity_of(shown: Amount) -> Ratio {
+  if shown is :measured(measure) { metric.quantity(measure) } else { Ratio { top: 0, bottom: 1 } }
+}
+
+// `rows` has what `amounts_of` gives for each portion of a measured ingredient. Their parts add
+// back to the total that any of them shows, whichever units they're in.
+pub proof fn parts_add_back(dish: Recipe, ingredient: Size, factor: Fraction, rows: [Amounts]) {
+  require ingredient < dish.ingredients.size and dish.ingredients[ingredient].amount is :measured(_)
+  require rows.size == taken_from(dish.steps, :ingredient(ingredient)).size
+  require every at, input in taken_from(dish.steps, :ingredient(ingredient)) {
+    if input is :portion(portion) {
+      rows[at].are_scaled(dish.ingredients[ingredient].amount, portion, factor.value())
+    }
+  }
+
+  claim every row in rows {
+    ratio.total(rows.map(each => quantity_of(each.part))).equals(quantity_of(row.total))
+  }
+
+  taken = taken_from(dish.steps, :ingredient(ingredient))
+  stated = dish.ingredients[ingredient].amount
+  all = quantity_of(stated).times(factor.value())
+  parts = rows.map(row => quantity_of(row.part))
+  shares = taken.map(input => input.share())
+  prove recipe.adds_back(taken, stated)
+  prove every at in 0..rows.size {
+    shares[at].bottom > 0 and parts[at].equals(all.times(shares[at]))
+  } by {
+    if taken[at] is :portion(portion) {
+      keeps_its_share(stated, portion, factor.value(), rows[at].part)
+    }
+  }
+
+  ratio.total_of_parts(parts, shares, all)
+  prove every row in rows { ratio.total(parts).equals(quantity_of(row.total)) } by {
+    ratio.both_equal(ratio.total(parts), quantity_of(row.total), all)
+  }
+}
+
+proof fn keeps_its_share(stated: Amount, portion: Portion, factor: Ratio, shown: Amount) {
+  require stated is :measured(_) and portion.amount.is_multiple_of(stated, portion.share.value())
+  require is_scaled(shown, portion.amount, factor)
+  claim quantity_of(shown).equals(quantity_of(stated).times(factor).times(portion.share.value()))
+
+  (all, share, part) = (quantity_of(stated), portion.share.value(), quantity_of(portion.amount))
+  prove part.equals(all.times(share))
+  ratio.in_any_unit(all, share, part, factor)
+  ratio.both_equal(quantity_of(shown), all.times(factor).times(share), part.times(factor))
 }
