@@ -166,11 +166,6 @@ pub spec fn Amount.is_multiple_of(self, all: Amount, multiple: Ratio) -> Bool {
 pub proof fn same_prefix(shown: Amount, all: Amount, multiple: Ratio, other: Ratio) {
   require all is not :measured(_), shown.is_multiple_of(all, multiple), multiple.equals(other)
   claim shown.is_multiple_of(all, other)
-
-  prove multiple.is_one() == other.is_one()
-  prove (multiple.top > multiple.bottom) == (other.top > other.bottom)
-
-  if shown is :worded(text) { ratio.reads_the_same(text, multiple, other) }
 }
 
 // Returns none if the exact answer needs more than 64 bits.

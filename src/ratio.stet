@@ -82,22 +82,12 @@ pub proof fn times_in_turn(all: Ratio, first: Ratio, part: Ratio, second: Ratio,
   require all.bottom > 0, first.bottom > 0, second.bottom > 0
   require part.equals(all.times(first)), both.equals(first.times(second))
   claim part.times(second).equals(all.times(both))
-
-  prove part.times(second).equals(all.times(first).times(second))
-  prove all.times(both).equals(all.times(first).times(second))
-
-  both_equal(part.times(second), all.times(both), all.times(first).times(second))
 }
 
 // A share is the same whatever the size of the unit.
 pub proof fn in_any_unit(all: Ratio, share: Ratio, part: Ratio, size: Ratio) {
   require size.bottom > 0, part.equals(all.times(share))
   claim part.times(size).equals(all.times(size).times(share))
-}
-
-pub proof fn both_equal(first: Ratio, second: Ratio, common: Ratio) {
-  require first.equals(common), second.equals(common)
-  claim first.equals(second)
 }
 
 proof fn distributes(all: Ratio, part: Ratio, share: Ratio, other_part: Ratio, other_share: Ratio) {
@@ -110,11 +100,6 @@ proof fn distributes(all: Ratio, part: Ratio, share: Ratio, other_part: Ratio, o
 pub spec fn reads_as(text: [u8], number: Ratio) -> Bool {
   number_in(text[..text.find_where(c => c == ' ') else text.size]) is some(found)
     and found.equals(number)
-}
-
-pub proof fn reads_the_same(text: [u8], number: Ratio, other: Ratio) {
-  require number.equals(other)
-  claim if reads_as(text, number) { reads_as(text, other) }
 }
 
 // Reads 3, 0.35, 1½, 5/12 or 2 5/12, where that space is a no-break space.

@@ -369,11 +369,6 @@ fn share_of_ingredient(name: Str, total: Amount, taker: Taker) -> Fraction? {
         metric.size_of(wanted.unit),
       )
       proof ratio.in_any_unit(all.number.value(), share.value(), converted.value(), size)
-      proof ratio.both_equal(
-        metric.quantity(wanted),
-        metric.quantity(all).times(share.value()),
-        converted.value().times(size),
-      )
       share
     }
   }

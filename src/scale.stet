@@ -146,9 +146,6 @@ pub proof fn parts_add_back(dish: Recipe, ingredient: Size, factor: Fraction, ro
   }
 
   ratio.total_of_parts(parts, shares, all)
-  prove every row in rows { ratio.total(parts).equals(quantity_of(row.total)) } by {
-    ratio.both_equal(ratio.total(parts), quantity_of(row.total), all)
-  }
 }
 
 proof fn keeps_its_share(stated: Amount, portion: Portion, factor: Ratio, shown: Amount) {
@@ -157,7 +154,5 @@ proof fn keeps_its_share(stated: Amount, portion: Portion, factor: Ratio, shown:
   claim quantity_of(shown).equals(quantity_of(stated).times(factor).times(portion.share.value()))
 
   (all, share, part) = (quantity_of(stated), portion.share.value(), quantity_of(portion.amount))
-  prove part.equals(all.times(share))
   ratio.in_any_unit(all, share, part, factor)
-  ratio.both_equal(quantity_of(shown), all.times(factor).times(share), part.times(factor))
 }
