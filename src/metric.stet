@@ -39,6 +39,9 @@ pub spec fn quantity(measure: Measure) -> Ratio {
   measure.number.value().times(size_of(measure.unit))
 }
 
+// Says how many grams or milliliters make one of a unit. Returns none unless it's metric.
+pub fn unit_size(unit: Str) -> Positive? { unit_of(unit)?.size }
+
 // Says how many of `to` make one of `from`. Returns none unless both are weights or both are
 // volumes.
 pub fn rate(from: Str, to: Str) -> Fraction? {

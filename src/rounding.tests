@@ -1,0 +1,35 @@
+fn measure(text: Str) -> Measure { amount.parse_measure(text) else panic("it's a measure") }
+
+fn nearest(text: Str) -> Text? { to_nearest(measure(text))?.text() }
+
+test "an amount goes to its nearest gram, and a half goes up" {
+  expect nearest(each("61½ g", "62 g", "62.4999 g")) == "62 g"
+  expect nearest(each("62.5 g", "1/16 kg", "63⅓ g")) == "63 g"
+}
+
+test "a rounded amount follows the metric rule, in the listed spelling" {
+  (exact, shown) = each(
+    ("7291⅔ g", "7.292 kg"),
+    ("1093.75 ml", "1.094 l"),
+    ("999.4 g", "999 g"),
+    ("999.5 g", "1 kg"),
+    ("3/4 l", "750 ml"),
+    ("3/4 L", "750 ml"),
+    ("33.4 mL", "33 mL"),
+    ("999.6 mL", "1 l"),
+    ("0.9996 L", "1 L"),
+  )
+  expect nearest(exact) == shown
+}
+
+test "only a metric amount from 10 g or 10 ml up is rounded" {
+  expect applies_to(measure(each("10 g", "0.01 kg", "10 mL", "1/100 l")))
+  expect not applies_to(measure(each("9.999 g", "0.0099 L", "12.5 grams", "12.5 Kg", "12.5")))
+}
+
+test "a rounded amount is only refused if it doesn't fit in the unit that it's shown in" {
+  expect nearest("9223372036854775807 kg") == "9223372036854775807 kg"
+  expect nearest("9223372036854775807/2 g") == "4611686018427387.904 kg"
+  expect nearest("9223372036854775807/9223372036854775803 kg") == "1 kg"
+  expect nearest("9223372036854775807/3 kg") is none
+}
