@@ -84,13 +84,14 @@ spec fn blocks_for(blocks: [Block], subject: Subject) -> Int {
 }
 
 // The card is wider than `wanted_width` only if its words can't fit otherwise. The strip of
-// amounts and each panel's columns get a search, and each search gets the `allowance`. The
-// `factor` only changes what the boxes say, and not which there are or how they merge.
+// amounts and each panel's columns get a search, and each search gets the `allowance`. `factor`
+// and `rounds` only change what the boxes say, and not which there are or how they merge.
 pub fn lay_out(
   dish: Recipe,
   wanted_width: Int,
   allowance: Budget = Budget {},
   factor: Fraction = fraction.one,
+  rounds: Bool = false,
 ) -> Card {
   // The rows that are level with a step's box are just what has gone into it, and each is wholly
   // beside it, on its left.
@@ -107,8 +108,8 @@ pub fn lay_out(
   claim if succeeds { are_apart(result.blocks) }
 
   arranged = panels.arrange(dish.steps)
-  wordings = wording.describe(dish, arranged, factor)
-  heading = scale.heading_of(dish.heading, factor)
+  wordings = wording.describe(dish, arranged, factor, rounds)
+  heading = scale.heading_of(dish.heading, factor, rounds)
   title = title_of(heading)
   notes = notes_of(heading)
 

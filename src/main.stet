@@ -1,4 +1,4 @@
-// prepcard [RECIPE] [-o CARD.svg] [--width PIXELS] [--times N | --makes N]
+// prepcard [RECIPE] [-o CARD.svg] [--width PIXELS] [--times N | --makes N] [--round]
 import cli
 import io
 import system
@@ -20,6 +20,7 @@ data Options {
   width: Width = 800,       // how wide the card is
   times: Text?,             // scale the recipe by N
   makes: Text?,             // scale the recipe so that it makes N
+  round: Bool,              // show whole grams and milliliters, from 10 g or 10 ml up
 }
 
 Options is cli.Cli {
@@ -69,9 +70,10 @@ fn write_card(options: Options, text: Str, image: Str) {
   io.save_or_print(options.out?.path(), add => add(image))
 }
 
-fn make_card(text: Str, width: Width, request: Request) -> Card {
+fn make_card(text: Str, width: Width, request: Request, rounds: Bool) -> Card {
   recipe = resolve.read_recipe(text)
-  card.lay_out(recipe, width, factor: scale.factor_of(request, recipe.heading)) catch TooDeep {} {
+  factor = scale.factor_of(request, recipe.heading)
+  card.lay_out(recipe, width, factor: factor, rounds: rounds) catch TooDeep {} {
     fail Mistake { line: none, message: "too many steps follow one another to draw them" }
   }
 }
@@ -79,7 +81,7 @@ fn make_card(text: Str, width: Width, request: Request) -> Card {
 fn run(options: Options) {
   request = read_request(options)
   text = read_input(options) catch io.Error(e) { fail Failure { exit_code: 2, message: "{e}" } }
-  page = make_card(text, options.width, request) catch Mistake { line, message } {
+  page = make_card(text, options.width, request, options.round) catch Mistake { line, message } {
     place = if line is some(number) { "line {number}: " } else { "" }
     fail Failure { exit_code: 1, message: place + message }
   }

@@ -12,7 +12,14 @@ pub data HoldBack { share: Fraction, purpose: Text }
 
 // What one step takes of an ingredient. Each taker of an open amount has a `share` of one. `amount`
 // is in the listed unit, and `has_mixed_units` says that some step asks for it in another.
-pub data Portion { ingredient: Size, share: Fraction, amount: Amount, has_mixed_units: Bool }
+// `place` counts the earlier steps that take the same ingredient.
+pub data Portion {
+  ingredient: Size,
+  place: Size,
+  share: Fraction,
+  amount: Amount,
+  has_mixed_units: Bool,
+}
 
 // What one step takes of an earlier step's result. `share` is a share of the whole batch.
 pub data Draw { step: Size, share: Fraction, is_held: Bool }

@@ -273,8 +273,9 @@ fn divide_ingredient(at: Size, listed: ListedIngredient, takers: [Taker]) -> Lis
       }
     }
 
-    return takers.map(_ => Input.portion(Portion {
+    return List.filled_by(takers.size, place => Input.portion(Portion {
       ingredient: at,
+      place,
       share: fraction.one,
       amount: total,
       has_mixed_units: false,
@@ -286,10 +287,12 @@ fn divide_ingredient(at: Size, listed: ListedIngredient, takers: [Taker]) -> Lis
   whole = if has_decimal { total.in_decimals() } else { total }
   has_mixed_units = total is :measured(stated)
     and takers.any(taker => taker.ask is :measured(wanted) and not stated.has_unit(wanted.unit))
-  portions = divide(listed.line, name, total, asked).map(share => Input.portion(Portion {
+  shares = divide(listed.line, name, total, asked)
+  portions = List.filled_by(shares.size, place => Input.portion(Portion {
     ingredient: at,
-    share,
-    amount: whole.times(share) else fail too_fine(listed.line, name),
+    place,
+    share: shares[place],
+    amount: whole.times(shares[place]) else fail too_fine(listed.line, name),
     has_mixed_units,
   }))
 

@@ -1,10 +1,12 @@
-// Works out what a card shows when its recipe is scaled by a factor. One leaves it unscaled.
-import ./amount { Amount }
+// Works out what a card shows when its recipe is scaled, and perhaps rounded. A factor of one
+// leaves it unscaled.
+import ./amount { Amount, Measure }
 import ./draft { Mistake }
 import ./fraction { Fraction }
 import ./metric
 import ./ratio { Ratio }
 import ./recipe { Heading, Ingredient, Portion, Recipe, taken_from }
+import ./rounding
 
 // The chef asks for a factor, or for how many the recipe should make.
 pub type Request = times(Fraction) | makes(Fraction)
@@ -94,22 +96,75 @@ fn scaled(exact: Amount, factor: Fraction, is_weighed: Bool) -> Amount? {
   }
 }
 
+// All of one ingredient's amounts, in whole grams or milliliters. A portion's is at its `place`.
+pub data Rounded { total: Measure, parts: List<Measure> }
+
+pub fn Rounded.amounts_of(self, portion: Portion) -> Amounts {
+  Amounts { part: :measured(@parts[portion.place]), total: :measured(@total) }
+}
+
+// Leaves out the ingredients that aren't rounded.
+pub fn round_ingredients(dish: Recipe, factor: Fraction) -> Map<Size, Rounded> {
+  shares = shares_by_ingredient(dish)
+  var rounded = Map<Size, Rounded>()
+  for at, ingredient in dish.ingredients {
+    if round(ingredient.name, ingredient.amount, shares[at], factor) is some(amounts) {
+      rounded[at] = amounts
+    }
+  }
+
+  rounded
+}
+
+fn shares_by_ingredient(dish: Recipe) -> List<List<Fraction>> {
+  var shares = List.filled(dish.ingredients.size, List<Fraction>())
+  for input in dish.steps.flat_map(step => step.inputs) {
+    if input is :portion(portion) { shares[portion.ingredient].push(portion.share) }
+  }
+
+  shares
+}
+
+// Scales an amount, divides it and rounds it. Returns none unless it's metric, and none of its
+// parts is for the fine scale.
+fn round(name: Str, stated: Amount, shares: [Fraction], factor: Fraction) -> Rounded? {
+  :measured(all) = stated else return none
+  total = Measure { ..all, number: all.number.times(factor) else fail too_many_digits(name) }
+  parts = shares.map(share => Measure {
+    ..total,
+    number: total.number.times(share) else fail too_many_digits(name),
+  })
+
+  if not parts.all(rounding.applies_to) { return none }
+  Rounded {
+    total: rounding.to_nearest(total) else fail too_many_digits(name),
+    parts: rounding.parts_of(total, parts) else fail too_many_digits(name),
+  }
+}
+
 pub fn note_of(ingredient: Ingredient, factor: Fraction) -> Text {
   may_mislead = not factor.is_one() and ingredient.note.chars.any(amount.is_numeral)
   if may_mislead { "{ingredient.note} [not scaled]" } else { ingredient.note }
 }
 
-pub fn heading_of(heading: Heading, factor: Fraction) -> Heading {
-  if factor.is_one() { return heading }
+pub fn heading_of(heading: Heading, factor: Fraction, rounds: Bool = false) -> Heading {
   var shown = heading
-  if heading.makes is some(makes) {
-    made = scaled(amount.parse(makes), factor, is_weighed: true) else fail too_many_digits("makes:")
-    shown.makes = made.text()
-  }
-
+  if heading.makes is some(makes) { shown.makes = makes_of(makes, factor, rounds) }
+  if factor.is_one() { return shown }
   note = "Scaled × {factor.mixed_text()}. Numbers in notes and steps are not scaled."
   shown.notes.insert(0, note)
   shown
+}
+
+fn makes_of(makes: Str, factor: Fraction, rounds: Bool) -> Text {
+  stated = amount.parse(makes)
+  if rounds and round("makes:", stated, [fraction.one], factor) is some(rounded) {
+    return rounded.total.text()
+  }
+
+  if factor.is_one() { return makes }
+  made = scaled(stated, factor, is_weighed: true) else fail too_many_digits("makes:")
+  made.text()
 }
 
 spec fn quantity_of(shown: Amount) -> Ratio {

@@ -21,6 +21,19 @@ test "'makes:' is refused if it has too many digits once it's scaled" {
   }
 }
 
+test "a metric 'makes:' is rounded from 10 g or 10 ml up, and any other is as it was" {
+  (makes, factor, shown) = each(
+    ("999.5 g", fraction.one, "1 kg"),
+    ("3/4 l", fraction.one, "750 ml"),
+    ("5.25 mL", Fraction(2, 1), "11 mL"),
+    ("0.00960 kg", fraction.one, "0.00960 kg"),
+    ("29 g", Fraction(1, 3), "9⅔ g"),
+    ("25/2 cup", fraction.one, "25/2 cup"),
+    ("62.5 g each", fraction.one, "62.5 g each"),
+  )
+  expect heading_of(making(makes), factor, rounds: true).makes == shown
+}
+
 test "a note that gives the factor comes before the chef's own" {
   expect heading_of(making(none), Fraction(5, 12)) == Heading {
     title: "Test",

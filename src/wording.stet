@@ -4,7 +4,7 @@ import ./fraction { Fraction }
 import ./panels { Panel, Subject }
 import ./passage { Passage }
 import ./recipe { Draw, Portion, Recipe }
-import ./scale
+import ./scale { Rounded }
 
 // A shared panel is known by its place on the card, which gives it a letter and a color.
 pub type Role = ingredient | drawn_from(panel: Int) | step
@@ -24,13 +24,19 @@ pub spec fn describes(cells: [Content], panel: Panel) -> Bool {
     and every at, cell in cells { panel.subject(at) == cell.subject }
 }
 
-pub fn describe(recipe: Recipe, panels: [Panel], factor: Fraction = fraction.one) -> List<Wording> {
+pub fn describe(
+  recipe: Recipe,
+  panels: [Panel],
+  factor: Fraction = fraction.one,
+  rounds: Bool = false,
+) -> List<Wording> {
   claim if succeeds {
     result.size == panels.size and every at, panel in panels { describes(result[at].cells, panel) }
   }
 
   panel_of = Map.of(List.filled_by(panels.size, at => at), at => (panels[at].step, at))
   uses = describe_uses(recipe)
+  rounded = if rounds { scale.round_ingredients(recipe, factor) } else { Map<Size, Rounded>() }
   List.filled_by(panels.size, at => {
     panel = panels[at]
     var heading = Passage {}
@@ -42,7 +48,7 @@ pub fn describe(recipe: Recipe, panels: [Panel], factor: Fraction = fraction.one
       heading.add(:strong, recipe.steps[panel.step].name)
     }
 
-    Wording { heading, cells: describe_cells(recipe, panel, panel_of, factor) }
+    Wording { heading, cells: describe_cells(recipe, panel, panel_of, factor, rounded) }
   })
 }
 
@@ -51,11 +57,12 @@ fn describe_cells(
   panel: Panel,
   panel_of: Map<Size, Int>,
   factor: Fraction,
+  rounded: Map<Size, Rounded>,
 ) -> List<Content> {
   claim if succeeds { describes(result, panel) }
 
   rows = panel.rows.map(row => match row {
-    :portion(portion) => describe_portion(recipe, portion, factor)
+    :portion(portion) => describe_portion(recipe, portion, factor, rounded)
     :draw(draw) => describe_draw(recipe, draw, panel_of[draw.step])
   })
 
@@ -84,9 +91,15 @@ fn describe_uses(recipe: Recipe) -> List<List<Text>> {
   uses
 }
 
-fn describe_portion(recipe: Recipe, portion: Portion, factor: Fraction) -> Content {
+fn describe_portion(
+  recipe: Recipe,
+  portion: Portion,
+  factor: Fraction,
+  rounded: Map<Size, Rounded>,
+) -> Content {
   ingredient = recipe.ingredients[portion.ingredient]
-  shown = scale.amounts_of(ingredient, portion, factor)
+  shown = rounded.get(portion.ingredient)?.amounts_of(portion)
+    else scale.amounts_of(ingredient, portion, factor)
   note = scale.note_of(ingredient, factor)
   Content {
     subject: proof_only(:row(:portion(portion))),

@@ -6,9 +6,9 @@ fn plain_text(words: Passage) -> Text {
 }
 
 // Lists each panel's heading, and then its cells.
-fn said(text: Str, factor: Fraction = fraction.one) -> List<List<Text>> {
+fn said(text: Str, factor: Fraction = fraction.one, rounds: Bool = false) -> List<List<Text>> {
   dish = resolve.read_recipe(text)
-  describe(dish, arranging.arrange(dish.steps), factor).map(panel => {
+  describe(dish, arranging.arrange(dish.steps), factor, rounds).map(panel => {
     cells = panel.cells.map(cell => "{plain_text(cell.amount)}|{plain_text(cell.words)}")
     [plain_text(panel.heading)] + cells
   })
@@ -269,6 +269,24 @@ test "a part's note comes with the scaled total" {
   steps = "a = 1/2 of oil: x\nb = a + rest of oil: x"
   expect said("recipe: Test\ningredients:\noil: {stated}\nsteps:\n{steps}", factor)[0][1..3]
     == [row, row]
+}
+
+test "rounded parts add back across panels, and the earliest step has the extra gram" {
+  shown = said(
+    """
+      recipe: Test
+      ingredients:
+      butter: 100 g
+      steps:
+      base = 1/3 of butter: melt
+      sauce = 1/3 of butter: brown
+      layers = 1/2 of sauce + rest of butter + base: layer
+      dish = layers + rest of sauce: pour
+      """,
+    rounds: true,
+  )
+  expect shown[0][1] == "33 g|butter (of 100 g)"
+  expect shown[1][2..4] == ["33 g|butter (of 100 g)", "34 g|butter (of 100 g)"]
 }
 
 test "the letters don't run out" {
