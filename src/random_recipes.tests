@@ -289,13 +289,44 @@ fn Model.scaled(self, ingredient: Int, quantity: Quantity, factor: Factor) -> Te
   if is_weighed { exact.as_weighed().shown() } else { exact.shown() }
 }
 
+// A part and its total in whole grams or milliliters, or none if --round leaves them alone. This
+// hands out the rounded total a gram at a time, each to the earliest part that lacks the most.
+fn Model.rounded(self, use: Use, factor: Factor) -> (Text, Text)? {
+  :measured(all) = @stated[use.source] else return none
+  if units_like(all.unit).is_empty() { return none }
+  uses = @portions.filter(other => other.source == use.source).sorted_by(other => other.step)
+
+  // Amounts are counted in pieces, of which this many make a gram.
+  gram = all.bottom * factor.bottom * use.of
+  exact = uses.map(other => all.top * size_of(all.unit) * factor.top * other.weight)
+  if exact.any(pieces => pieces < 10 * gram) { return none }
+  total = (2 * exact.sum() + gram) / (2 * gram)
+  places = List.filled_by(uses.size, at => at)
+  var grams = exact.map(pieces => pieces / gram)
+  while grams.sum() < total {
+    neediest = places.min_by(at => (grams[at] * gram - exact[at], at)) else panic("it's used")
+    grams[neediest] += 1
+  }
+
+  own = grams[uses.find(use) else panic("it's one of them")]
+  (shown_in_grams(own, all.unit), shown_in_grams(total, all.unit))
+}
+
+fn shown_in_grams(grams: Int, listed: Str) -> Text {
+  Quantity { top: grams, bottom: size_of(listed), unit: listed }.as_weighed().shown()
+}
+
 // The amount and the words that a portion's row should show. A note is about all of an ingredient,
 // so it only ever comes with the stated amount.
-pub fn Model.portion_row(self, use: Use, factor: Factor) -> (Text, Text) {
+pub fn Model.portion_row(self, use: Use, factor: Factor, rounds: Bool) -> (Text, Text) {
   name = "i{use.source}"
   var note = @note_of(use.source)
   if factor.top != factor.bottom and note.has('2') { note.add(" [not scaled]") }
   is_divided = use.weight < use.of
+  if rounds and @rounded(use, factor) is some((part, total)) {
+    return (part, if is_divided { "{name} (of {total}{note})" } else { name + note })
+  }
+
   match @stated[use.source] {
     :measured(all) if is_divided => {
       is_decimal = all.is_decimal or @asked_in_decimals.has(use.source)

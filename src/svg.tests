@@ -59,8 +59,9 @@ fn read_box(group: Str) -> Drawn {
   Drawn { area, amount: amount.join(" "), words, inks }
 }
 
-fn image_of(model: Model, width: Int, factor: Factor = Factor {}) -> Text {
-  draw(lay_out(resolve.read_recipe(model.text), width, factor: Fraction(factor.top, factor.bottom)))
+fn image_of(model: Model, width: Int, factor: Factor = Factor {}, rounds: Bool = false) -> Text {
+  dish = resolve.read_recipe(model.text)
+  draw(lay_out(dish, width, factor: Fraction(factor.top, factor.bottom), rounds: rounds))
 }
 
 fn boxes_in(image: Str) -> List<Drawn> {
@@ -120,14 +121,14 @@ test "the random recipes have every kind of amount, and every way to take one" {
   expect models.any(model => model.held_back.size > model.draws.count(use => use.is_held))
 }
 
-fn expect_steps_beside_their_rows(model: Model, factor: Factor) {
-  boxes = boxes_in(image_of(model, 800, factor))
+fn expect_steps_beside_their_rows(model: Model, factor: Factor, rounds: Bool = false) {
+  boxes = boxes_in(image_of(model, 800, factor, rounds))
   for step in 0..model.actions.size {
     portions = model.portions.filter(use => model.merges_into(use.step, step))
     draws =
       model.draws.filter(use => model.is_shared(use.source) and model.merges_into(use.step, step))
-    expected =
-      portions.map(use => model.portion_row(use, factor)) + draws.map(use => draw_row(model, use))
+    expected = portions.map(use => model.portion_row(use, factor, rounds))
+      + draws.map(use => draw_row(model, use))
     box = step_box(boxes, step)
     expect rows_beside(boxes, box.area) == expected.sorted()
     held = model.held_back.get(step)
@@ -156,6 +157,16 @@ test "every row is scaled by the one factor" (
   })
 }
 
+test "every row is rounded as the model's is" (
+  seed: u32,
+  steps: StepCount,
+  top: Small,
+  bottom: Small,
+) {
+  model = random_recipe(seed, steps, mixes_units: true)
+  expect_steps_beside_their_rows(model, Factor { top, bottom }, rounds: true)
+}
+
 // Gives each box's first word, and says which others are level with it.
 fn outline_of(boxes: [Drawn]) -> List<(Text, List<Bool>)> {
   boxes.map(
@@ -179,6 +190,19 @@ test "scaling moves no row, span or panel" (
   scaled = boxes_in(image_of(model, 800, Factor { top, bottom }))
   banners = if top == bottom { 1 } else { 2 }
   expect outline_of(scaled[banners..]) == outline_of(boxes_in(image_of(model, 800))[1..])
+}
+
+test "rounding moves no row, span or panel, and text stays in its box" (
+  seed: u32,
+  steps: StepCount,
+  top: Small,
+  bottom: Small,
+) {
+  model = random_recipe(seed, steps, mixes_units: true)
+  factor = Factor { top, bottom }
+  rounded = image_of(model, 800, factor, rounds: true)
+  expect outline_of(boxes_in(rounded)) == outline_of(boxes_in(image_of(model, 800, factor)))
+  expect_text_in_its_boxes(rounded)
 }
 
 // Every amount on a random card is a whole number of these parts. Its bottom is a stated one, which
@@ -216,6 +240,23 @@ test "the amounts on the card add back to the chef's" (seed: u32, steps: StepCou
         expect amounts.size > 0 and amounts.all(amount => amount == words)
     }
   }
+}
+
+test "the rounded parts on the card add back, each within a gram" (extra: u8, weights: [Small; 5]) {
+  (total, all) = (500 + Int(extra), weights.sum())
+  steps = List.filled_by(5, at => "s{at} = {weights[at]}/{all} of flour: sift").join("\n")
+  dish = resolve.read_recipe("""
+    recipe: Test
+    ingredients:
+    flour: {total} g
+    steps:
+    {steps}
+    dish = s0 + s1 + s2 + s3 + s4: stack
+    """)
+  rows = boxes_in(draw(lay_out(dish, 800, rounds: true))).filter(box => box.words[0] == "flour")
+  grams = rows.map(row => row.amount.trim_suffix(" g").to_int() else panic("it isn't whole"))
+  expect grams.sum() == total
+  for at, weight in weights { expect (grams[at] * all - total * weight).abs() < all }
 }
 
 test "a shared batch's rows and what's set aside add back to one" (seed: u32, steps: StepCount) {

@@ -57,6 +57,12 @@ shared 10000 | "$PROGRAM" --times 2½ -o card.svg 2> err
 [ ! -s err ]
 expect_count 10000 '>0.25 g<'
 
+# Each part is 12.5 g, so half of them have to be rounded down.
+shared 10000 | "$PROGRAM" --times 125 --round -o card.svg 2> err
+[ ! -s err ]
+expect_count 5000 '>13 g<'
+expect_count 5000 '>12 g<'
+
 wordy 1000 | "$PROGRAM" -w 150000 -o card.svg 2> err
 expect_count 1002 '<g>'
 grep -q 'the card may not be the shortest' err
