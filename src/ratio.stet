@@ -17,6 +17,16 @@ pub spec fn Ratio.times(self, other: Ratio) -> Ratio {
   Ratio { top: @top * other.top, bottom: @bottom * other.bottom }
 }
 
+// Says that this is less than one from a whole number.
+pub spec fn Ratio.is_near(self, whole: Int) -> Bool {
+  (whole - 1) * @bottom < @top < (whole + 1) * @bottom
+}
+
+// Says that no whole number is nearer, and that a half has gone up.
+pub spec fn Ratio.rounds_to(self, whole: Int) -> Bool {
+  (2 * whole - 1) * @bottom <= 2 * @top < (2 * whole + 1) * @bottom
+}
+
 pub spec fn total(terms: [Ratio]) -> Ratio {
   last = terms.last() else return Ratio { top: 0, bottom: 1 }
   total(terms[..terms.size - 1]).plus(last)
@@ -32,6 +42,41 @@ pub proof fn total_of_pieces(terms: [Ratio], pieces: [Int], whole: Int) {
     last = terms.size - 1
     total_of_pieces(terms[..last], pieces[..last], whole)
   }
+}
+
+// If every term is rounded up, so is their total, and the same goes for rounding down.
+pub proof fn total_of_rounded(terms: [Ratio], wholes: [i128], is_up: Bool) {
+  require terms.size == wholes.size
+  require every at in 0..terms.size { terms[at].is_bounded_by(wholes[at], is_up) }
+  claim total(terms).is_bounded_by(wholes.sum(), is_up)
+
+  if terms.size > 0 {
+    last = terms.size - 1
+    total_of_rounded(terms[..last], wholes[..last], is_up)
+  }
+}
+
+pub spec fn Ratio.is_bounded_by(self, whole: Int, is_above: Bool) -> Bool {
+  @bottom > 0 and if is_above { @top <= whole * @bottom } else { @top >= whole * @bottom }
+}
+
+// How a number is rounded doesn't depend on how it's written.
+pub proof fn rounds_alike(first: Ratio, second: Ratio, whole: Int) {
+  require first.equals(second)
+  claim first.is_near(whole) == second.is_near(whole)
+  claim first.rounds_to(whole) == second.rounds_to(whole)
+  claim (first.top >= whole * first.bottom) == (second.top >= whole * second.bottom)
+}
+
+pub proof fn same_whole(first: Ratio, second: Ratio, whole: Int) {
+  require first.equals(second), second.equals(Ratio { top: whole, bottom: 1 })
+  claim first.equals(Ratio { top: whole, bottom: 1 }) and first.top / first.bottom == whole
+}
+
+// A share is the same however all of it is written.
+pub proof fn same_all(all: Ratio, other: Ratio, share: Ratio, part: Ratio) {
+  require all.equals(other), share.bottom > 0, part.equals(all.times(share))
+  claim part.equals(other.times(share))
 }
 
 // The parts of something add up to what their shares do, times all of it.

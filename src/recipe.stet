@@ -106,12 +106,13 @@ pub spec fn Input.number(self) -> Ratio {
 }
 
 // Says that these portions of an ingredient add back to its stated amount. With no amount, a row
-// shows no share and reads as all of it, so there can only be one.
+// shows no share and reads as all of it, so there can only be one. Each knows its place among them.
 pub spec fn adds_back(taken: [Input], stated: Amount) -> Bool {
   taken.size > 0
     and (every input in taken {
       input is :portion(portion) and portion.amount.is_multiple_of(stated, portion.share.value())
     })
+    and (every at, input in taken { input is :portion(portion) and portion.place == at })
     and (stated.may_be_repeated() or total(taken.map(input => input.share())).is_one())
     and (stated is not :unstated or taken.size == 1)
     and if stated is :measured(all) {

@@ -288,24 +288,8 @@ fn divide_ingredient(at: Size, listed: ListedIngredient, takers: [Taker]) -> Lis
   has_mixed_units = total is :measured(stated)
     and takers.any(taker => taker.ask is :measured(wanted) and not stated.has_unit(wanted.unit))
   shares = divide(listed.line, name, total, asked)
-  portions = List.filled_by(shares.size, place => Input.portion(Portion {
-    ingredient: at,
-    place,
-    share: shares[place],
-    amount: whole.times(shares[place]) else fail too_fine(listed.line, name),
-    has_mixed_units,
-  }))
-
-  prove adds_back(portions, total) by {
-    if total is :measured(all) {
-      ratio.total_of_parts(
-        portions.map(input => input.number()),
-        portions.map(input => input.share()),
-        all.number.value(),
-      )
-    }
-  }
-
+  portions = portion_out(at, whole, shares, has_mixed_units) else fail too_fine(listed.line, name)
+  prove adds_back(portions, total)
   prove every index, taker in takers { is_as_asked(portions[index], taker.ask) } by {
     if taker.ask is :measured(wanted) and total is :measured(all) and asked[index] is some(share) {
       ratio.in_any_unit(
@@ -320,6 +304,48 @@ fn divide_ingredient(at: Size, listed: ListedIngredient, takers: [Taker]) -> Lis
         metric.quantity(wanted),
         portions[index].share(),
         portions[index].number().times(metric.size_of(all.unit)),
+      )
+    }
+  }
+
+  portions
+}
+
+// Returns none if a part needs more than 64 bits.
+fn portion_out(
+  ingredient: Size,
+  whole: Amount,
+  shares: [Fraction],
+  has_mixed_units: Bool,
+) -> List<Input>? {
+  proved require whole is not :unstated and ratio.total(shares.map(share => share.value())).is_one()
+  claim if result is some(portions) { adds_back(portions, whole) }
+  claim if result is some(portions) {
+    portions.size == shares.size and every place, input in portions {
+      input.source() == :ingredient(ingredient) and input.share() == shares[place].value()
+    }
+  }
+
+  var portions = List<Input>()
+  for place, share in shares {
+    invariant portions.size == place
+    invariant every done, input in portions {
+      input is :portion(portion)
+        and (portion.ingredient, portion.place, portion.share) == (ingredient, done, shares[done])
+        and portion.amount.is_multiple_of(whole, portion.share.value())
+    }
+
+    part = try whole.times(share)
+    portions.push(:portion(Portion { ingredient, place, share, amount: part, has_mixed_units }))
+  }
+
+  prove portions.map(input => input.share()) == shares.map(share => share.value())
+  prove adds_back(portions, whole) by {
+    if whole is :measured(all) {
+      ratio.total_of_parts(
+        portions.map(input => input.number()),
+        portions.map(input => input.share()),
+        all.number.value(),
       )
     }
   }
