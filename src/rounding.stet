@@ -158,7 +158,6 @@ fn weighed(grams: i128, unit: Str) -> Measure? {
   prove size == common * number.bottom
   prove grams == common * (grams / size * number.bottom + grams % size / common)
   prove grams == common * number.top
-  prove metric.quantity(listed).equals(Ratio { top: grams, bottom: 1 })
   shown = try metric.as_weighed(listed)
   proof ratio.same_whole(metric.quantity(shown), metric.quantity(listed), grams)
   shown

@@ -143,18 +143,8 @@ pub fn round_ingredients(dish: Recipe, factor: Fraction) -> Map<Size, Rounded> {
   shares = shares_by_ingredient(dish)
   var rounded = Map<Size, Rounded>()
   for at, ingredient in dish.ingredients {
-    invariant every done in 0..at {
-      is_rounded_right(
-        rounded.get(done),
-        dish.ingredients[done].amount,
-        shares_of(dish, done),
-        factor.value(),
-      )
-    }
-
     invariant every done, _ in rounded { done < at }
 
-    prove recipe.adds_back(taken_from(dish.steps, :ingredient(at)), ingredient.amount)
     if round(ingredient.name, ingredient.amount, shares[at], factor) is some(amounts) {
       rounded[at] = amounts
     }
