@@ -5,7 +5,7 @@
 
 ## Rules that must always hold
 1. A step's cell spans exactly the ingredients that have gone into it.
-2. A part is exactly the amount that its step asked for, and the parts of a divided ingredient add back to its stated amount, as exact fractions, however they're written and in whichever unit they're shown. On a scaled card, both are times the factor. Where `--round` rounds them, the parts that are shown add back to the total that's shown.
+2. Before any rounding, a part is exactly the amount that its step asked for, and the parts of a divided ingredient add back to its stated amount, as exact fractions, however they're written and in whichever unit they're shown. On a scaled card, both are times the factor. Where `--round` rounds them, the parts that are shown add back to the total that's shown.
 3. A preparation that's used in two places has its own panel, and is made only once.
 4. Nothing that the chef listed is missing from the card. A recipe that doesn't add up is refused, with the line to mend.
 5. Every word is inside its own cell, and no cell covers another.
