@@ -102,32 +102,41 @@ Other units, counts, amounts in words, shares of a batch, the factor, notes and 
 
 ## What's proved, and what isn't
 
-**Proved, for every recipe that's accepted**
-- **Spans.** The rows that are level with a step's box on the card are exactly those that have gone into it, in order, and each lies wholly beside it. A shared preparation counts as one row. That holds at any scale, rounded or not, as do the rules on boxes and panels below.
-- **Ingredients add back.** Each ingredient is used, and a measured one's portions add up to its stated amount, exactly and in the listed unit. The portions of an amount in words name shares that add up to one. A quantity in a note or a name isn't counted, and an ingredient with no amount, or with `to taste` or `as needed`, has no total to add back to.
-- **Nothing is doubled.** Only an ingredient whose amount is `to taste` or `as needed` goes whole into more than one step.
-- **Preparations add back.** The shares that steps take of a preparation come to one batch with its held part, whether one step takes that part or it's set aside.
-- **Parts are as asked.** The part that's worked out for `1/3 of sugar` or `30 g butter` is just that share, or that amount. Two units only match if they're the same word, apart from a plural ending and, from three letters up, capitals. They only convert if both are metric weights or both are metric volumes, so a weight is never taken for a volume.
-- **Scaling is exact.** Unless they're rounded, the part and the total that are worked out for a measured ingredient's row are exactly the recipe's times the factor, in whichever unit they come out, and its scaled parts add back to its scaled total. The prefix on an amount in words, or on no amount, is exactly its share times the factor.
-- **Rounding is close, and adds back.** `--round` rounds just the metric ingredients that have no scaled part under 10 g or 10 ml. The total that's worked out for one is the nearest gram or milliliter, with a half going up. Its parts are whole, each is less than 1 g or 1 ml from the exact one, and they add up to that total.
-- **Made once.** Each step has just one box on the card, and so does each portion and each use of a shared preparation. A preparation that's used in two places has its own panel, which ends in the cell that makes it.
-- **Numbers.** The text for an amount or a share, such as 1½, 2 5/12 or 0.35, reads as exactly the fraction that was worked out.
-- **Room.** No box covers another, and wrapping a text keeps all of its words in order.
+The proofs begin once the recipe has been read. They cover the amounts that are worked out, and where each box goes. **That the right amount and words are then printed in each box is only tested.** The proofs don't show that a good recipe is accepted, or that the program never crashes.
 
-The proofs begin with the recipe as it was read, and end with a list of boxes, each of which is for one row or step. They don't show that a recipe is accepted, or that the program never stops with a panic.
+**Proved of the boxes,** at any scale, rounded or not
+- **Spans.** A step's box lies beside exactly the rows that have gone into it, in order. A shared preparation counts as one row.
+- **Made once.** Each step has just one box, and so does each use of an ingredient or of a shared preparation. A preparation that's used in two places has its own panel, which ends in the step that makes it.
+- **No overlaps.** No box covers another.
+
+**Proved of the amounts, before scaling and rounding**
+- **Ingredients add back.** Each ingredient is used, and its parts add up to exactly its stated amount. For an amount in words, the shares add up to one. A quantity in a note or a name isn't counted.
+- **Nothing is doubled.** Only an ingredient whose amount is `to taste` or `as needed` goes whole into more than one step.
+- **Preparations add back.** What the steps take of a preparation, with any part that's set aside, comes to one batch.
+- **Parts are as asked.** The part for `1/3 of sugar` or `30 g butter` is exactly that share, or that amount.
+- **Units aren't mixed up.** A step can only take an amount in the listed unit, a metric weight from a metric weight, or a metric volume from a metric volume. Whether a plural ending or capitals make a different unit is only tested.
+
+**Proved of scaling and rounding**
+- **Scaling is exact.** Each part and total is exactly the recipe's times the factor, even if its unit changes, so the parts still add back. The prefix on an amount in words, or on no amount, is exactly its share times the factor.
+- **Rounding is close, and adds back.** It covers just the metric ingredients that have no scaled part under 10 g or 10 ml. The total goes to the nearest gram or milliliter, and a half goes up. The parts are whole grams or milliliters, and add up to that total. Each is less than 1 g or 1 ml from exact, but isn't always the nearest.
+
+**Proved of the text**
+- **Numbers.** Writing a number as 1½, 2 5/12 or 0.35 doesn't change its value.
+- **Wrapping.** Breaking words into lines loses none, and keeps their order.
 
 **Checked on every run**
 - The chosen columns leave each cell the width that its words were measured to need. The proofs about where boxes lie from left to right rely on this check.
 
 **Only tested**
+- The text in each box, the panels' headings, and writing the SVG. Tests draw random recipes with every kind of amount and share, scaled, rounded or neither, and read the spans, amounts and panels back from the SVG.
+- That each part, rounded or not, goes to the step that asked for it, and that a name alone takes all that isn't held back.
 - Reading the recipe's lines, names and numbers, accepting every recipe that adds up, and naming the line to mend in one that doesn't.
 - Telling a unit from a size or a second amount, as in `9 inch round` or `1 cup plus more`.
 - That cup and cups do match, that `Tbsp` and `tbsp` don't, and that an amount is printed with its own unit. A test tries every pair from a list of common units.
 - Whether a part is written as a decimal or as a fraction, and which metric unit and spelling it's shown in.
-- Reading `--times` and `--makes`, working out the factor, and giving that one factor to every row. Also the scaled `makes:` line, the notes on a scaled card, and that scaling leaves the panels in the same order and a refusal in the same words.
-- Reading `--round`, that nothing is rounded without it, and the rounded `makes:` line. Also that a part is its nearest gram wherever those add back, which parts move where they don't, and that rounding leaves the panels in the same order and a refusal in the same words.
-- That each part goes to the step that asked for it, and not to another step that uses the same thing.
-- Putting the right text in each box, the panels' headings, and writing the SVG. Tests draw random recipes with every kind of amount and share, scaled, rounded or neither, and read the spans, amounts and panels back from the SVG.
+- Reading `--times` and `--makes`, working out the factor, giving that one factor to every row, and the notes on a scaled card.
+- That the card is rounded with `--round` and never without it, that each part is its nearest gram wherever those add back, and which parts move where they don't.
+- The scaled or rounded `makes:` line, and that scaling and rounding leave the panels in the same order and a refusal in the same words.
 - That text stays in its box, and that boxes stay on the card. That assumes Helvetica, Arial or Liberation Sans, and the widths of characters outside ASCII are estimates. Those of accented Latin letters are tested against a browser's.
 - That no other widths make the card shorter, by trying all the widths of the columns on small tables, and of the strip of amounts on random recipes. The exception is a card that comes with the warning above. In trials on cards of 1,280 and 1,920 pixels, a few wordy recipes of 30 steps got it, and none of 25.
 - That the card is only wider than was asked if no strip of amounts lets it fit.
