@@ -1,7 +1,7 @@
 # Notes
 
 ## Open questions
-- With `--round`, should a divided ingredient's parts still add back? Each to its nearest gram, the thirds of 100 g would come to 99 g, and the halves of 125 g to 126 g. The ticket doesn't lift rule 2, so for now they add back: 34, 33 and 33 g, and 63 and 62 g. Only then is a part not its nearest gram.
+None.
 
 ## Rules that must always hold
 1. A step's cell spans exactly the ingredients that have gone into it.
