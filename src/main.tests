@@ -60,6 +60,16 @@ test "a recipe that's read from standard input isn't overwritten by its card" wi
   })
 }
 
+test "a recipe isn't overwritten by the card of a changed one, or of another" with scenarios {
+  with_tool(() => {
+    refused = refusal(2, "the card would overwrite a file that isn't a card")
+    expect run_command("-o tea", input: tea.replace("5", "6")) == refused
+    write_file("coffee", tea.replace("leaves", "beans"))
+    expect run_command("coffee -o tea") == refused
+    expect read_file("tea") == tea
+  })
+}
+
 test "each other failure has its message and its exit code" with scenarios {
   with_tool(() => {
     write_file("latin1", [0xe9, 0x20])
