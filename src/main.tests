@@ -1,5 +1,5 @@
 // These tests run the real main on a simulated machine.
-import server/scenarios { CommandResult, read_file, run_command, write_file }
+import server/scenarios { CommandResult, read_file, read_file_bytes, run_command, write_file }
 
 const tea = """
   recipe: Tea & <toast>
@@ -67,6 +67,24 @@ test "a recipe isn't overwritten by the card of a changed one, or of another" wi
     write_file("coffee", tea.replace("leaves", "beans"))
     expect run_command("coffee -o tea") == refused
     expect read_file("tea") == tea
+  })
+}
+
+test "a file is only replaced if it's empty or begins as a card" (rest: List<u8>) with scenarios {
+  with_tool(() => {
+    image = run_command("tea").stdout
+    for start in ["", "<", "<sv", "<svg", "<SVG", " <svg", "\u{feff}<svg", "# <svg\n{tea}"] {
+      for contents in [concat([start]), concat([start, rest])] {
+        write_file("card.svg", contents)
+        saved = run_command("tea -o card.svg")
+        if contents.is_empty() or contents.starts_with("<svg") {
+          expect saved == CommandResult {} and read_file("card.svg") == image
+        } else {
+          expect read_file_bytes("card.svg") == contents
+          expect saved == refusal(2, "the card would overwrite a file that isn't a card")
+        }
+      }
+    }
   })
 }
 

@@ -19,9 +19,40 @@ for out in tea ./tea symbolic hard; do
     [ "$code" = 2 ]
     grep -q 'the card would overwrite the recipe' err
 
-    # Any other file is replaced, even one of the same size.
-    tr a b < original > card.svg
+    # An old card is replaced, even one of the same size.
+    sed '1s/..../<svg/' original > card.svg
     eval "$command -o card.svg"
     grep -q '</svg>' card.svg
   done
+done
+
+# So does a recipe that the card wasn't made from.
+sed s/5/6/ original > strong
+for out in tea ./tea symbolic hard 'tea >> tea' 'symbolic >> tea'; do
+  for command in '"$PROGRAM" strong' '"$PROGRAM" < strong' 'sed s/5/6/ tea | "$PROGRAM"'; do
+    code=0
+    eval "$command -o $out" 2> err || code=$?
+    for name in tea symbolic hard; do
+      cmp -s original "$name" || { echo "$command -o $out: the recipe is gone"; exit 1; }
+    done
+    [ "$code" = 2 ]
+    grep -q "the card would overwrite a file that isn't a card" err
+  done
+done
+
+# Pipes and devices are written, and never read.
+"$PROGRAM" tea > card.svg
+"$PROGRAM" tea -o /dev/null
+mkfifo pipe
+timeout 20 cat pipe > piped &
+timeout 20 "$PROGRAM" tea -o pipe
+wait
+cmp card.svg piped
+
+# A standard stream is added to, even if the shell has sent it to a file that isn't a card.
+ln -s /dev/stdout output
+for out in '/dev/stdout >>' '/dev/fd/1 >>' 'output >>' '/dev/stderr 2>>'; do
+  echo '<html>' > page
+  eval "\"\$PROGRAM\" tea -o $out page"
+  { echo '<html>'; cat card.svg; } | cmp - page
 done
