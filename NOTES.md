@@ -16,6 +16,7 @@ None.
 10. A weight is never taken for a volume.
 11. A rounded amount is less than 1 g or 1 ml from the exact one.
 12. Nothing is rounded without `--round`.
+13. Saving a card never destroys a recipe.
 
 ## Other rules that a user would notice
 - A step's rows are in the order in which the step names them, and steps are numbered in the chef's order.
@@ -49,4 +50,5 @@ None.
 - `--round` shows a metric row, total or `makes:` to the nearest gram or milliliter, after scaling, and a half goes up. An ingredient with any amount under 10 g or 10 ml before rounding is shown as it is without the option, and so is a `makes:` that's that small.
 - If an ingredient's nearest parts don't add back to its nearest total, as few as are needed are rounded the other way, those closest to a half first. Between parts that are as close, the earlier step gets the extra gram.
 - The program refuses fractions that need more than 64 bits, in the listed unit or in the one that's shown, more than 4,096 steps in a line in one panel, and a `--width` above 1,000,000.
-- A refused recipe leaves any old card alone, and a card never overwrites a file that holds its recipe, even if that was read from a pipe.
+- A refused recipe leaves any old card alone, and its refusal comes before any about `-o`.
+- If `-o` names a file that holds the card's own recipe, even one that was read from a pipe, the refusal says "the recipe". Any other file that isn't a card gets "a file that isn't a card", even if it's read-only. One that can't be read to find out is left alone, with exit code 3.

@@ -12,7 +12,9 @@
     tmp/prepcard --makes 60 examples/lasagne.recipe -o tmp/tonight.svg
     tmp/prepcard --makes 35 --round examples/lasagne.recipe -o tmp/lunch.svg
 
-A card is 800 pixels wide unless you say otherwise. You get a warning if it has to be wider, or if it has so many steps that the search for the shortest card stopped early. The exit code is 1 for a mistake in the recipe or one that can't be scaled as asked, 2 for a wrong option, a file that can't be read or a card that would overwrite its recipe, and 3 if the card can't be written.
+A card is 800 pixels wide unless you say otherwise. You get a warning if it has to be wider, or if it has so many steps that the search for the shortest card stopped early. The exit code is 1 for a mistake in the recipe or one that can't be scaled as asked, 2 for a wrong option, a file that can't be read or a card that would overwrite a file that isn't one, and 3 if the card can't be written.
+
+`-o` replaces a file only if it's empty or begins with `<svg`, so it never replaces a recipe. It also writes to pipes and devices. The shell's `>` has no such check.
 
 ## Writing a recipe
 
@@ -129,6 +131,7 @@ The proofs begin once the recipe has been read. They cover the amounts that are 
 
 **Only tested**
 - The text in each box, the panels' headings, and writing the SVG. Tests draw random recipes with every kind of amount and share, scaled, rounded or neither, and read the spans, amounts and panels back from the SVG.
+- That saving replaces only a card or an empty file. The file is looked at just before the save, and isn't locked.
 - That each part, rounded or not, goes to the step that asked for it, and that a name alone takes all that isn't held back.
 - Reading the recipe's lines, names and numbers, accepting every recipe that adds up, and naming the line to mend in one that doesn't.
 - Telling a unit from a size or a second amount, as in `9 inch round` or `1 cup plus more`.

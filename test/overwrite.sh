@@ -28,7 +28,7 @@ done
 
 # So does a recipe that the card wasn't made from.
 sed s/5/6/ original > strong
-for out in tea ./tea symbolic hard 'tea >> tea' 'symbolic >> tea'; do
+for out in tea ./tea symbolic hard 'tea >> tea'; do
   for command in '"$PROGRAM" strong' '"$PROGRAM" < strong' 'sed s/5/6/ tea | "$PROGRAM"'; do
     code=0
     eval "$command -o $out" 2> err || code=$?
@@ -50,8 +50,10 @@ wait
 cmp card.svg piped
 
 # A standard stream is added to, even if the shell has sent it to a file that isn't a card.
+# A link to that file counts as the stream.
 ln -s /dev/stdout output
-for out in '/dev/stdout >>' '/dev/fd/1 >>' 'output >>' '/dev/stderr 2>>'; do
+ln -s page linked
+for out in '/dev/stdout >>' '/dev/fd/1 >>' 'output >>' 'linked >>' '/dev/stderr 2>>'; do
   echo '<html>' > page
   eval "\"\$PROGRAM\" tea -o $out page"
   { echo '<html>'; cat card.svg; } | cmp - page
