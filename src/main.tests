@@ -375,6 +375,33 @@ test "--round is in the help, and takes no value" with scenarios {
   })
 }
 
+const sausages = """
+  recipe: Sausages
+  makes: 10
+  ingredients:
+  pork: 1 kg, 100 g/portion
+  salt: 18 g/kg
+  pepper: 2 g per kg
+  steps:
+  farce = pork + salt + pepper: grind, and stuff
+  """
+
+test "the first rate is refused on a scaled card, and shown on any other" with scenarios {
+  with_tool(() => {
+    expect run_command("--makes 30", input: sausages) == refusal(
+      1,
+      "line 5: can't scale the rate '18 g/kg'; give the whole amount, or 'as needed, 18 g/kg'",
+    )
+    expect boxes_of("--makes 10", sausages) == [
+      "Sausages makes 10",
+      "1 kg pork, 100 g/portion",
+      "18 g/kg salt",
+      "2 g per kg pepper",
+      "1. grind, and stuff",
+    ]
+  })
+}
+
 const examples = embed "../examples/"
 
 test "every example fits the usual width" with scenarios {
