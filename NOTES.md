@@ -44,6 +44,7 @@ None.
 - A preparation has no stated amount, so it's divided and held back by shares only. A step holds back one part, and one later step may take it.
 - `1/2 of lemons` is half of all the lemons, and `1/2 lemons` is half of one. From 1 up, both are counts.
 - `--times N` scales by N, and `--makes N` by N over the number in `makes:`. A factor of one gives the same card as no factor. How N is written doesn't matter, and factors and prefixes are never decimals.
+- A rate's refusal quotes its amount as it's written, without the note. It comes after a refusal of `--makes`, and before one for too many digits in a row or too many steps. The letters around a rate's slash may be of any script, and `per` is a word wherever no letter touches it.
 - All of the `makes:` line is its amount, so `24 portions, small` is in words. `--makes` is refused if that line is missing or isn't an amount that sums are done on. Its N is in the line's own unit.
 - On a scaled card, an amount in words is behind its share times the factor, as in "1½ × 9 inch round", "9 inch round" or "½ of 9 inch round". So is its total beside a note, as in "(of 3 × 9 inch round, stale)". An ingredient with no amount gets just the prefix, and `makes:` is scaled like an ingredient's amount.
 - `to taste`, `as needed`, shares of a batch, what's held back, notes and actions are never scaled. On a scaled card, an ingredient's note with a numeral of any script in it ends in " [not scaled]", and a note that gives the factor comes before the chef's own.

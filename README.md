@@ -74,6 +74,14 @@ Everything has to be used up exactly, or there's no card. With `25 g butter` in 
 
 Nothing is rounded without `--round`, and an amount with too many digits to be exact is refused. Shares of a batch, what's held back, notes and actions aren't scaled, and a note at the top of the card gives the factor. An ingredient's note is only marked if it has a numeral, so `plus one yolk` isn't.
 
+**A rate isn't scaled.** An ingredient's amount is a rate if it has a slash directly between two letters, or the word `per`, in capitals or not. Names, notes and `makes:` don't count. Unscaled, it's shown and divided like any other amount. With any factor but one, the first rate listed is refused, unless the recipe doesn't add up:
+
+    prepcard: line 5: can't scale the rate '18 g/kg'; give the whole amount, or 'as needed, 18 g/kg'
+
+That rule is a guess, and has limits:
+- It misses `2%`, `18 g/100 g`, `18 g / kg`, `1 tsp./lb`, `2/head` and `6 oz each`, which are scaled as amounts in words, as in "3 × 2%". It also misses `2 percent`, and three times that is "6 percent".
+- It refuses some amounts that aren't rates, such as `2 cups milk/water` and `1 kg w/o bones`. Put those words in the note.
+
 ## Metric units
 
 The weights are `g` and `kg`, and the volumes are `ml`, `mL`, `l` and `L`, spelled just so. A step may take any of these weights from another, or any of these volumes from another, such as `200 g butter` from `1 kg`. **No other units convert,** not even `grams`, `Kg` or `cl`.
@@ -120,6 +128,7 @@ The proofs begin once the recipe has been read. They cover the amounts that are 
 
 **Proved of scaling and rounding**
 - **Scaling is exact.** Each part and total is exactly the recipe's times the factor, even if its unit changes, so the parts still add back. The prefix on an amount in words, or on no amount, is exactly its share times the factor.
+- **Rates aren't scaled.** A recipe in which a rate was found never gets a scaled card. Finding the rates is only tested.
 - **Rounding is close, and adds back.** It covers just the metric ingredients that have no scaled part under 10 g or 10 ml. The total goes to the nearest gram or milliliter, and a half goes up. The parts are whole grams or milliliters, and add up to that total. Each is less than 1 g or 1 ml from exact, but isn't always the nearest.
 
 **Proved of the text**

@@ -82,6 +82,19 @@ fn is_unit(text: Str) -> Bool {
 
 pub fn is_numeral(c: Char) -> Bool { unicode.category(c).label.starts_with("N") }
 
+// Says whether an amount is so much for each of something else, as in "18 g/kg" or "2 per head".
+pub fn is_rate(text: Str) -> Bool {
+  chars = text.char_list()
+  for at in 1..chars.size - 1 {
+    if chars[at] == '/' and is_in_word(chars[at - 1]) and is_in_word(chars[at + 1]) { return true }
+  }
+
+  unicode.split_where(text, c => not is_in_word(c)).any(word => word.equals_no_case_ascii("per"))
+}
+
+// An accent or a vowel sign counts as part of its letter.
+fn is_in_word(c: Char) -> Bool { unicode.category(c).label[0] is 'L' | 'M' }
+
 fn forms_of(unit: Str) -> (Text, Text)? {
   lower = unit.lower_ascii()
   try counted_units.first_where(((singular, plural)) => lower == singular or lower == plural)

@@ -107,6 +107,12 @@ pub fn lay_out(
   // Every box has some room, and none covers another.
   claim if succeeds { are_apart(result.blocks) }
 
+  // A recipe with a rate never gets a scaled card.
+  claim if succeeds {
+    factor.is_one() or dish.ingredients.all(each => each.rate is none)
+  }
+
+  scale.check_rates(dish, factor)
   arranged = panels.arrange(dish.steps)
   wordings = wording.describe(dish, arranged, factor, rounds)
   heading = scale.heading_of(dish.heading, factor, rounds)

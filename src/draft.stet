@@ -2,7 +2,7 @@
 import unicode
 import ./amount
 import ./fraction
-import ./recipe { Heading, HoldBack, Ingredient }
+import ./recipe { Heading, HoldBack, Ingredient, Rate }
 
 // Something for the chef to mend. It has no line if it's about the whole file.
 pub data Mistake { line: Int?, message: Text }
@@ -109,7 +109,8 @@ fn Draft.add_ingredient(edit self, line: Int, content: Str) {
   (name, details) = halves(content, ":")
   check_name(line, name)
   (quantity, note) = halves(details, ", ")
-  ingredient = Ingredient { name, amount: amount.parse(quantity), note }
+  rate: Rate? = if amount.is_rate(quantity) { Rate { line, text: quantity } } else { none }
+  ingredient = Ingredient { name, amount: amount.parse(quantity), note, rate }
   @ingredients.push(ListedIngredient { line, ingredient })
 }
 

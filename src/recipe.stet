@@ -5,7 +5,10 @@ import ./ratio { Ratio, total }
 
 pub data Heading { title: Text, makes: Text?, notes: List<Text> }
 
-pub data Ingredient { name: Text, amount: Amount, note: Text }
+pub data Ingredient { name: Text, amount: Amount, note: Text, rate: Rate? = none }
+
+// An amount such as "18 g/kg", as the chef wrote it. It may be divided, but not scaled.
+pub data Rate { line: Int, text: Text }
 
 // `share` is less than one. `purpose` is empty, or words such as "for the pass".
 pub data HoldBack { share: Fraction, purpose: Text }

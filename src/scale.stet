@@ -29,6 +29,19 @@ fn number_made(heading: Heading) -> Fraction {
   made.number
 }
 
+pub fn check_rates(dish: Recipe, factor: Fraction) {
+  claim succeeds == (factor.is_one() or dish.ingredients.all(each => each.rate is none))
+
+  if factor.is_one() { return }
+  for ingredient in dish.ingredients {
+    rate = ingredient.rate else continue
+    fail Mistake {
+      line: rate.line,
+      message: "can't scale the rate '{rate.text}'; give the whole amount, or 'as needed, {rate.text}'",
+    }
+  }
+}
+
 fn too_many_digits(name: Str) -> Mistake {
   Mistake { line: none, message: "an amount of '{name}' has too many digits to work out exactly" }
 }
