@@ -462,6 +462,38 @@ test "a recipe that doesn't add up is refused for that, and not for its rate" {
     == Mistake { line: 6, message: "no step uses the last ½ of 2 g per kg of 'pepper'" }
 }
 
+const surf_and_turf = """
+  recipe: Surf and turf
+  ingredients:
+  beef: 80/20, 2 lb
+  salt: as needed, 18 g/kg
+  shrimp: 16/20, 2 lb
+  lemons: 3/2
+  oil: 11/16 cup
+  steps:
+  patties = beef + salt + 10/11 of oil: shape, and sear
+  plate = patties + shrimp + lemons + rest of oil: grill, and stack
+  """
+
+test "a grade isn't taken for a count" with scenarios {
+  with_tool(() => {
+    plain = boxes_of("", surf_and_turf)
+    expect (plain[1], plain[4]) == ("80/20 beef, 2 lb", "16/20 shrimp, 2 lb")
+    expect boxes_of("--times 24/12", surf_and_turf) == [
+      "Surf and turf",
+      "Scaled × 2. Numbers in notes and steps are not scaled.",
+      "2 × 80/20 beef, 2 lb [not scaled]",
+      "as needed salt, 18 g/kg [not scaled]",
+      "1¼ cups oil (of 1⅜ cups)",
+      "2 × 16/20 shrimp, 2 lb [not scaled]",
+      "3 lemons",
+      "⅛ cup oil (of 1⅜ cups)",
+      "1. shape, and sear",
+      "2. grill, and stack",
+    ]
+  })
+}
+
 const examples = embed "../examples/"
 
 test "every example fits the usual width" with scenarios {
