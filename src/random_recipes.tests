@@ -24,7 +24,7 @@ pub data Model {
 }
 
 const verbs: List<Text> = ["stir", "until", "WWWWW", "caramelize", "a", "sauté", "well"]
-const worded: List<Text> = ["2-3 cloves", "1 lb 4 oz", "1,5 kg", "a good handful or two"]
+const worded: List<Text> = ["2-3 cloves", "1 lb 4 oz", "1,5 kg", "80/20", "a good handful or two"]
 const open: List<Text> = ["to taste", "as needed"]
 const notes: List<Text> = ["", "", "cold", "200 g", "plus one yolk", "soft, in 2 cm dice"]
 const weight_units: List<Text> = ["g", "kg"]
@@ -140,7 +140,7 @@ pub fn random_recipe(seed: u32, step_count: Size, mixes_units: Bool = false) -> 
 
   model.notes = model.stated.map(_ => pick(edit rng, notes))
   var ingredients = List.filled_by(model.stated.size, at => match model.stated[at] {
-    :measured(all) => "i{at}: {write_quantity(edit rng, all)}{model.note_of(at)}"
+    :measured(all) => "i{at}: {write_stated(edit rng, all)}{model.note_of(at)}"
     :worded(words) | :open(words) => "i{at}: {words}{model.note_of(at)}"
   })
 
@@ -200,6 +200,12 @@ fn Model.write_draw(self, edit rng: random.Rng, use: Use) -> Text {
 // Only one use of each source may ask for the rest.
 fn is_first(use: Use, uses: [Use]) -> Bool {
   uses.first_where(other => other.source == use.source) == use
+}
+
+// A count from 10 up would be a grade if it were listed as a fraction, such as 12/1.
+fn write_stated(edit rng: random.Rng, all: Quantity) -> Text {
+  if all.unit.is_empty() and all.top >= 10 { return mixed_number(all.top, all.bottom) }
+  write_quantity(edit rng, all)
 }
 
 fn write_quantity(edit rng: random.Rng, quantity: Quantity) -> Text {

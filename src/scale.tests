@@ -4,6 +4,7 @@ test "'makes:' is scaled like an ingredient's amount" {
   (makes, factor, shown) = each(
     ("24 portions", Fraction(5, 2), "60 portions"),
     ("24", Fraction(5, 12), "10"),
+    ("24/2", Fraction(5, 12), "5"),
     ("1 sheet", Fraction(5, 2), "2½ sheets"),
     ("0.5 cup", Fraction(5, 1), "2.5 cups"),
     ("750 mL", Fraction(3, 1), "2.25 l"),
@@ -57,6 +58,7 @@ test "--makes divides by the number in 'makes:', whatever its unit" {
   (makes, wanted, factor) = each(
     ("24 portions", 60, Fraction(5, 2)),
     ("24", 10, Fraction(5, 12)),
+    ("24/2", 5, Fraction(5, 12)),
     ("1.5 l", 6, Fraction(4, 1)),
     ("2½ fl oz", 5, Fraction(2, 1)),
   )
