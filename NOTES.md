@@ -38,7 +38,7 @@ None.
 - Outside the metric rule, if an ingredient's stated amount, or any amount that a step takes of it, is written as a decimal, each of its parts is shown as a decimal where four places are exact, and otherwise as a fraction. That includes a part that's all of it. A share, such as `0.5 of butter`, doesn't count.
 - A step's decimal doesn't change the form of the stated amount in "(of 1½ cups)", or of the total or the remainder in a refusal.
 - A recipe that doesn't add up gets the same message with or without scaling or rounding, and any total or remainder in it is in the listed unit.
-- Sums are only done on a number alone, a number and one word, or a number and two words of which the first is `fl`, `fl.` or `fluid`, in capitals or not. Any other amount is in words, and so is one that joins a second amount, such as `2-3 cloves` or `1 cup+splash`, or has a comma in its number, such as `1,5 kg`. It's shown as written, and can only be divided by shares, as in "½ of 9 inch round".
+- Sums are only done on a number alone, a number and one word, or a number and two words of which the first is `fl`, `fl.` or `fluid`, in capitals or not. Any other amount is in words, and so is one that joins a second amount, such as `2-3 cloves` or `1 cup+splash`, or has a comma in its number, such as `1,5 kg`, or is an ingredient's grade, such as `80/20`. It's shown as written, and can only be divided by shares, as in "½ of 9 inch round".
 - An ingredient with no amount goes into one step only, whatever its name or its note says. One with `to taste` or `as needed` in the amount's place goes into any number. Neither can be divided.
 - An ingredient's note is about all of it, so a part's row gives the note with the stated amount, as in "¼ cup sugar (of 1 cup, 200 g)". No sums are done on a note.
 - A preparation has no stated amount, so it's divided and held back by shares only. A step holds back one part, and one later step may take it.

@@ -53,6 +53,11 @@ Sums are only done on a number alone, a number and one word, or a fluid measure 
 - A size in one word is taken for an amount, so half of `9 inch` is "4½ inch", and twice it is "18 inch".
 - In `1 lb, 4 oz` the ounces are a note, so half of it is "½ lb (of 1 lb, 4 oz)". Write `1 lb 4 oz`.
 
+If all of an ingredient's amount is one fraction whose top is 10 or more, it's a grade, which is an amount in words. So `beef: 80/20, 2 lb` is "80/20 beef, 2 lb", while `3/2`, `1 11/12` and `11/16 cup` are numbers. That rule is a guess, and has limits:
+- It misses `8/12`, which is drawn as "⅔", and `16/20 count`, which is "4/5 count".
+- It takes a count such as `11/12` or `25/2` for a grade. Write `12½`, or give a unit.
+- The `2 lb` is a note, so twice that beef is "2 × 80/20 beef, 2 lb [not scaled]". To have it scaled, put the grade in the note, as in `beef: 2 lb, 80/20`. That suits any grade.
+
 Unless the metric rule below applies, if an ingredient's amount is a decimal, or a step takes a decimal amount of it, its parts are decimals where four places are exact, and otherwise fractions. So `0.35 kg butter` from `1 kg` leaves "0.65 kg". A share such as `0.5 of butter` doesn't count for this, and nothing is rounded without `--round`.
 
 Everything has to be used up exactly, or there's no card. With `25 g butter` in place of `rest of butter`, you get:
@@ -143,7 +148,7 @@ The proofs begin once the recipe has been read. They cover the amounts that are 
 - That saving replaces only a card or an empty file. The file is looked at just before the save, and isn't locked.
 - That each part, rounded or not, goes to the step that asked for it, and that a name alone takes all that isn't held back.
 - Reading the recipe's lines, names and numbers, accepting every recipe that adds up, and naming the line to mend in one that doesn't.
-- Telling a unit from a size or a second amount, as in `9 inch round` or `1 cup plus more`.
+- Telling a unit from a size or a second amount, as in `9 inch round` or `1 cup plus more`, and a grade from a count.
 - That cup and cups do match, that `Tbsp` and `tbsp` don't, and that an amount is printed with its own unit. A test tries every pair from a list of common units.
 - Whether a part is written as a decimal or as a fraction, and which metric unit and spelling it's shown in.
 - Reading `--times` and `--makes`, working out the factor, giving that one factor to every row, and the notes on a scaled card.

@@ -49,6 +49,16 @@ pub fn parse(text: Str) -> Amount {
   if allows_sums(measure.unit) { :measured(measure) } else { :worded(text) }
 }
 
+// Reads an ingredient's amount. Only there may a fraction be a grade, as in 80/20 beef.
+pub fn parse_listed(text: Str) -> Amount {
+  if is_grade(text) { :worded(text) } else { parse(text) }
+}
+
+fn is_grade(text: Str) -> Bool {
+  (top, some(bottom)) = text.cut('/') else return false
+  top.parse_digits(10) is some(number) and number >= 10 and bottom.parse_digits(10) is not none
+}
+
 const fluid_words: List<Text> = ["fl", "fl.", "fluid"]
 
 // A second word may make the number a size, as in "9 inch round" or "6 oz each".

@@ -110,7 +110,7 @@ fn Draft.add_ingredient(edit self, line: Int, content: Str) {
   check_name(line, name)
   (quantity, note) = halves(details, ", ")
   rate: Rate? = if amount.is_rate(quantity) { Rate { line, text: quantity } } else { none }
-  ingredient = Ingredient { name, amount: amount.parse(quantity), note, rate }
+  ingredient = Ingredient { name, amount: amount.parse_listed(quantity), note, rate }
   @ingredients.push(ListedIngredient { line, ingredient })
 }
 
