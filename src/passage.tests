@@ -23,6 +23,30 @@ test "wraps at spaces, and never inside a word" {
   expect wrapped(Passage {}, 50) == []
 }
 
+test "a mixed number is one word" (whole: u16, top: u8, bottom: u8) {
+  expect wrapped(Passage.of(:plain, "add {whole} {top}/{bottom} cups"), 1)
+    == ["add", "{whole}\u{a0}{top}/{bottom}", "cups"]
+}
+
+test "a line may still end between other numbers" {
+  pair = each(
+    "1 2",
+    "1 0.5",
+    "1, 1/2",
+    "1. ½",
+    "1.5 1/2",
+    ".5 ½",
+    "1/2 1/2",
+    "½ ½",
+    "2 1½",
+    "1 (1/2",
+    "1 2/lb",
+    "1 /2",
+    "a ½",
+  )
+  expect wrapped(Passage.of(:plain, pair), 1).join(" ") == pair
+}
+
 test "wraps Japanese between letters, but not before a comma" {
   expect wrapped(Passage.of(:plain, "混ぜ、焼く"), 1) == ["混", "ぜ、", "焼", "く"]
 }

@@ -347,8 +347,8 @@ const blanks = """
   hold back 1/8 for LAST
   """
 
-test "all that the chef wrote is on the card and in its box, however long it is" {
-  blank = each(
+fn each_blank() -> Text {
+  each(
     "TITLE",
     "YIELD",
     "FIRST",
@@ -362,10 +362,45 @@ test "all that the chef wrote is on the card and in its box, however long it is"
     "DISH",
     "LAST",
   )
+}
+
+test "all that the chef wrote is on the card and in its box, however long it is" {
+  blank = each_blank()
   written = each("W".repeat(70), "very ".repeat(80) + "long", "醤油".repeat(40))
   image = draw(lay_out(resolve.read_recipe(blanks.replace(blank, written)), each(1, 800)))
   expect_text_in_its_boxes(image)
   expect boxes_in(image).any(
     box => (box.amount + box.words.join("")).replace(" ", "").contains(written.replace(" ", ""))
   )
+}
+
+// At a width of 1, each cell's lines end wherever they can.
+test "no line ends inside a mixed number, in any box" {
+  blank = each_blank()
+  for written in [
+    "1 1/2",
+    "(2 ½",
+    "10 11/16,",
+    "3 ⅕",
+    "1 1\u{2044}2",
+    "1 ¹\u{2044}₂",
+    "1-1 1/2",
+    "1 ¼–1 ¾",
+    "9x1 1/2-inch",
+    "g/1 1/2",
+    "ca.1 1/2",
+    "水1 1/2杯",
+    "１ １\u{ff0f}２",
+  ] {
+    for space in [" ", "\u{a0}", "\t\u{2009}"] {
+      text = blanks.replace(blank, "about {written.replace(" ", space)} or so")
+      for (width, factor) in [(1, Fraction(29, 12)), (800, fraction.one)] {
+        image = draw(lay_out(resolve.read_recipe(text), width, factor: factor))
+        boxes = image.cut_text("</title>").1 else panic("it has a title")
+        whole = boxes.count(written.replace(" ", "\u{a0}"))
+        expect (written, whole) == (written, boxes.count("about")) and whole > 0
+        expect_text_in_its_boxes(image)
+      }
+    }
+  }
 }
