@@ -17,6 +17,7 @@ None.
 11. A rounded amount is less than 1 g or 1 ml from the exact one.
 12. Nothing is rounded without `--round`.
 13. Saving a card never destroys a recipe.
+14. No line ends inside a mixed number, whoever wrote it.
 
 ## Other rules that a user would notice
 - A step's rows are in the order in which the step names them, and steps are numbered in the chef's order.
@@ -26,6 +27,7 @@ None.
 - Shared panels come first, in the order in which they're finished. The dish is last.
 - A step's name is only shown if it heads a panel.
 - A card that can't fit `--width` is wider, with a warning. Words are never cut or set smaller.
+- In the chef's words, any digits before a space and a fraction are its whole number, as in `9x1 1/2` or `1-1 ½`, unless they end a decimal or another fraction. The SVG's `<title>` isn't a box, and keeps its plain spaces.
 - The search for the shortest card stops after a fixed amount of work, with a warning.
 - Amounts line up in one strip down the card. They wrap at 84 pixels, unless a wider or a narrower strip makes the card shorter, or a narrower one lets it fit its width.
 - Words such as `steps:`, `of` and `for` may be in capitals.

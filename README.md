@@ -60,6 +60,8 @@ If all of an ingredient's amount is one fraction whose top is 10 or more, it's a
 
 Unless the metric rule below applies, if an ingredient's amount is a decimal, or a step takes a decimal amount of it, its parts are decimals where four places are exact, and otherwise fractions. So `0.35 kg butter` from `1 kg` leaves "0.65 kg". A share such as `0.5 of butter` doesn't count for this, and nothing is rounded without `--round`.
 
+A mixed number, such as `1 1/2` or `2 ½`, stays on one line wherever you write it.
+
 Everything has to be used up exactly, or there's no card. With `25 g butter` in place of `rest of butter`, you get:
 
     prepcard: line 8: no step uses the last 5 g of 'butter'
@@ -154,6 +156,7 @@ The proofs begin once the recipe has been read. They cover the amounts that are 
 - Reading `--times` and `--makes`, working out the factor, giving that one factor to every row, and the notes on a scaled card.
 - That the card is rounded with `--round` and never without it, that each part is its nearest gram wherever those add back, and which parts move where they don't.
 - The scaled or rounded `makes:` line, and that scaling and rounding leave the panels in the same order and a refusal in the same words.
+- That no line ends inside a mixed number.
 - That text stays in its box, and that boxes stay on the card. That assumes Helvetica, Arial or Liberation Sans, and the widths of characters outside ASCII are estimates. Those of accented Latin letters are tested against a browser's.
 - That no other widths make the card shorter, by trying all the widths of the columns on small tables, and of the strip of amounts on random recipes. The exception is a card that comes with the warning above. In trials on cards of 1,280 and 1,920 pixels, a few wordy recipes of 30 steps got it, and none of 25.
 - That the card is only wider than was asked if no strip of amounts lets it fit.

@@ -397,7 +397,9 @@ test "no line ends inside a mixed number, in any box" {
       for (width, factor) in [(1, Fraction(29, 12)), (800, fraction.one)] {
         image = draw(lay_out(resolve.read_recipe(text), width, factor: factor))
         boxes = image.cut_text("</title>").1 else panic("it has a title")
-        whole = boxes.count(written.replace(" ", "\u{a0}"))
+
+        // A comma that ends an ingredient's amount isn't shown with it.
+        whole = boxes.count(written.trim_suffix(",").replace(" ", "\u{a0}"))
         expect (written, whole) == (written, boxes.count("about")) and whole > 0
         expect_text_in_its_boxes(image)
       }
