@@ -514,6 +514,40 @@ test "a line doesn't end inside the chef's 1 1/2" with scenarios {
   })
 }
 
+const cream_sauce = """
+  recipe: Cream sauce
+  makes: 1.2 kg.
+  ingredients:
+  butter: 250 g,cold
+  flour: 48 g,
+  bones: 1,5 kg,roasted
+  cream: 750 ml.
+  mustard: 3 tbsp.
+  salt: to taste,fine
+  steps:
+  base = 100 g. butter + flour + bones + salt: brown
+  sauce = base + cream + mustard + rest of butter + salt: simmer, and strain
+  """
+
+test "a comma or a dot doesn't spoil a metric unit" with scenarios {
+  with_tool(() => {
+    expect boxes_of("--times 35/24 --round", cream_sauce) == [
+      "Cream sauce makes 1.75 kg",
+      "Scaled × 1 11/24. Numbers in notes and steps are not scaled.",
+      "146 g butter (of 365 g, cold)",
+      "70 g flour",
+      "1 11/24 × 1,5 kg bones, roasted",
+      "to taste salt, fine",
+      "1.094 l cream",
+      "4⅜ tbsp. mustard",
+      "219 g butter (of 365 g, cold)",
+      "to taste salt, fine",
+      "1. brown",
+      "2. simmer, and strain",
+    ]
+  })
+}
+
 const examples = embed "../examples/"
 
 test "every example fits the usual width" with scenarios {
