@@ -75,6 +75,21 @@ test "a unit may begin or end like a joining word" {
   expect part_of("4 {unit}", 1, 2) == "2 {unit}"
 }
 
+test "other units, and amounts in words, keep their dots" {
+  text = each(
+    "3 tbsp.",
+    "3 Kg.",
+    "3 mg.",
+    "3 g..",
+    "3 fl. ml.",
+    "3 g .",
+    "2-3 kg.",
+    "1,5 l.",
+    "3 g. each",
+  )
+  expect part_of(text, 1, 1) == text
+}
+
 test "an open amount has no parts" {
   expect parse(each("To taste", "as needed")) is :open(_)
   expect parse("") is :unstated

@@ -47,6 +47,21 @@ test "a decimal comma doesn't begin a note" {
     == Ingredient { name: "beef", amount: :worded("1,5 kg"), note: "" }
 }
 
+test "an amount ends at its first comma that has no digit straight after it" {
+  stated = each("250 g", "1,5 kg", "1,000,000", "١,٥ kg", "to taste", "")
+  for next in List.filled_by(95, at => "{Char(u8(32 + at))}") + ["", "é", "½", " 2"] {
+    draft = parse("recipe: x\ningredients:\nbeef: {stated},{next}\nsteps:\nx = beef: sear")
+    (quantity, note) = if next.parse_digits(10) is none {
+      (Text(stated), next.trim())
+    } else {
+      ("{stated},{next}", "")
+    }
+
+    expect draft.ingredients[0].ingredient
+      == Ingredient { name: "beef", amount: amount.parse(quantity), note }
+  }
+}
+
 test "says what's wrong with the heading or an ingredient" {
   expect mistake_in("") == "0: there's no title; begin with 'recipe: NAME'"
   expect mistake_in("recipe: x") == "0: there are no steps; list them after a line 'steps:'"

@@ -25,7 +25,7 @@ test "a volume keeps its spelling, unless its unit changes" {
 }
 
 test "no other unit or spelling is rewritten" {
-  unit = each("G", "KG", "Kg", "ML", "Ml", "mg", "cl", "dl", "grams", "litres", "kgs", "g.", "oz")
+  unit = each("G", "KG", "Kg", "ML", "Ml", "mg", "cl", "dl", "grams", "litres", "kgs", "g..", "oz")
   expect weighed("1500½ {unit}") == "1500½ {unit}"
 }
 

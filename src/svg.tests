@@ -1,4 +1,5 @@
 // These tests read the rules back from the finished image, by where its boxes and its text are.
+import random
 import ./card { Area, lay_out }
 import ./fraction { Fraction }
 import ./random_recipes { Factor, Model, Use, mixed_number, random_recipe, signs }
@@ -165,6 +166,33 @@ test "every row is rounded as the model's is" (
 ) {
   model = random_recipe(seed, steps, mixes_units: true)
   expect_steps_beside_their_rows(model, Factor { top, bottom }, rounds: true)
+}
+
+test "a metric unit's dot and a comma's spaces don't change the card" (
+  seed: u32,
+  top: Small,
+  rounds: Bool,
+) {
+  var model = random_recipe(seed, 5, mixes_units: true), rng = random.new(seed)
+  units = ["g", "kg", "ml", "mL", "l", "L"]
+  model.text = "makes: 25/2 {units[rng.below(units.size)]}\n{model.text}"
+  lines = model.text.lines().map(line => {
+    (before, note) = line.cut_text(", ")
+    words = before.words().map(word => {
+      has_dot = units.has(word) and not before.contains("1,5") and rng.chance(0.5)
+      word + if has_dot { "." } else { "" }
+    })
+
+    is_ingredient = line.starts_with("i") and line != "ingredients:"
+    ending = note else ""
+    comma = if ending.starts_with("2") { " , " } else { [",", " ,", ", "][rng.below(3)] }
+    words.join(" ") + if is_ingredient { comma + ending } else { "" }
+  })
+
+  untidy = Model { ..model, text: lines.join("\n") }
+  for factor in [Factor {}, Factor { top, bottom: 7 }] {
+    expect image_of(untidy, 800, factor, rounds) == image_of(model, 800, factor, rounds)
+  }
 }
 
 // Gives each box's first word, and says which others are level with it.
