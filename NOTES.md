@@ -34,7 +34,7 @@ None.
 - Names ignore case, can't be repeated, and can't have `:`, `+` or `=` in them. So if an ingredient's or a step's line has two colons, the first needs a space after it. A step can't name the same thing twice.
 - An ingredient that no step uses is refused, and so is any step but the last whose result isn't used.
 - Numbers are written as `3`, `0.25`, `3/4`, `1 1/2` or `1½`. A dot is always a decimal point.
-- A unit's case counts. Common words such as cup and cups match each other. Only the metric units convert: the weights `g` and `kg`, and the volumes `ml`, `mL`, `l` and `L`, spelled just so.
+- A unit's case counts. Common words such as cup and cups match each other. Only the metric units convert: the weights `g` and `kg`, and the volumes `ml`, `mL`, `l` and `L`, spelled just so, or with one dot after them. That dot isn't shown, even in a refusal or in an unscaled `makes:`, which is otherwise as it's written.
 - The metric rule: from 1 kg up, a whole number of grams is shown in kg, as a decimal. Any other weight is in g, as a decimal where four places are exact, and otherwise as a fraction. Volumes go the same way. The listed spelling is kept, and a change of unit gives `ml` or `l`.
 - The metric rule covers every rounded amount, every metric amount on a scaled card, and all the amounts of an ingredient that a step takes in another unit. Another spelling, such as `ml` from `mL`, counts as another unit.
 - Outside the metric rule, if an ingredient's stated amount, or any amount that a step takes of it, is written as a decimal, each of its parts is shown as a decimal where four places are exact, and otherwise as a fraction. That includes a part that's all of it. A share, such as `0.5 of butter`, doesn't count.
@@ -42,6 +42,7 @@ None.
 - A recipe that doesn't add up gets the same message with or without scaling or rounding, and any total or remainder in it is in the listed unit.
 - Sums are only done on a number alone, a number and one word, or a number and two words of which the first is `fl`, `fl.` or `fluid`, in capitals or not. Any other amount is in words, and so is one that joins a second amount, such as `2-3 cloves` or `1 cup+splash`, or has a comma in its number, such as `1,5 kg`, or is an ingredient's grade, such as `80/20`. It's shown as written, and can only be divided by shares, as in "½ of 9 inch round".
 - An ingredient with no amount goes into one step only, whatever its name or its note says. One with `to taste` or `as needed` in the amount's place goes into any number. Neither can be divided.
+- A comma doesn't begin a note if a digit of any script is straight after it. A sign such as `½` isn't a digit.
 - An ingredient's note is about all of it, so a part's row gives the note with the stated amount, as in "¼ cup sugar (of 1 cup, 200 g)". No sums are done on a note.
 - A preparation has no stated amount, so it's divided and held back by shares only. A step holds back one part, and one later step may take it.
 - `1/2 of lemons` is half of all the lemons, and `1/2 lemons` is half of one. From 1 up, both are counts.

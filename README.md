@@ -37,7 +37,9 @@ A card is 800 pixels wide unless you say otherwise. You get a warning if it has 
       filling = apples + rest of butter + rest of sugar + cinnamon: stew 10 min
       bars = base + filling + held crumbs: layer, and bake 30 min
 
-An ingredient is `name: amount, note`. A step is `name = this + that: what to do`. It can use ingredients and earlier steps, and the last step makes the dish. `makes:`, `note:` and the indents are optional.
+An ingredient is `name: amount, note`. Its amount ends at the first comma that has no digit straight after it. So `250 g,cold` has a note and `250 g,` has none, while `1,5 kg` and `250 g,2 sticks` are amounts in words.
+
+A step is `name = this + that: what to do`. It can use ingredients and earlier steps, and the last step makes the dish. `makes:`, `note:` and the indents are optional.
 
 An ingredient with no amount, such as `salt`, `two eggs` or `oil: , 200 ml`, goes into one step only. With `to taste` or `as needed` as its amount, it goes into any number of steps, and its note is shown in each of its rows. So `oil: as needed, about 200 ml` says "about 200 ml" beside every step that uses it.
 
@@ -91,7 +93,9 @@ That rule is a guess, and has limits:
 
 ## Metric units
 
-The weights are `g` and `kg`, and the volumes are `ml`, `mL`, `l` and `L`, spelled just so. A step may take any of these weights from another, or any of these volumes from another, such as `200 g butter` from `1 kg`. **No other units convert,** not even `grams`, `Kg` or `cl`.
+The weights are `g` and `kg`, and the volumes are `ml`, `mL`, `l` and `L`, spelled just so. One dot after any of them is dropped, in an ingredient's amount, in what a step takes and in `makes:`. Other units, such as `tbsp.`, and amounts in words keep their dots.
+
+A step may take any of these weights from another, or any of these volumes from another, such as `200 g butter` from `1 kg`. **No other units convert,** not even `grams`, `Kg` or `cl`.
 
 One rule covers every rounded amount, every metric amount on a scaled card, and all the amounts of an ingredient that a step takes in another unit:
 - From 1 kg up, a whole number of grams is shown in kg, as a decimal: "1.25 kg".

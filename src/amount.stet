@@ -1,6 +1,7 @@
 // How much of an ingredient there is, and how a part or a multiple of it is written.
 import unicode
 import ./fraction { Fraction }
+import ./metric
 import ./ratio { Ratio, reads_as }
 
 // `is_decimal` keeps the chef's way of writing, so that half of 0.7 l is 0.35 l and not 7/20 l.
@@ -74,7 +75,15 @@ fn allows_sums(unit: Str) -> Bool {
 pub fn parse_measure(text: Str) -> Measure? {
   (number, unit) = unicode.split_prefix_where(text, c => not unicode.is_letter(c))
   if not is_unit(unit) { return none }
-  Measure { number: try fraction.parse(number.trim()), unit, is_decimal: number.has('.') }
+  Measure {
+    number: try fraction.parse(number.trim()),
+    unit: without_metric_dot(unit),
+    is_decimal: number.has('.'),
+  }
+}
+
+fn without_metric_dot(unit: Str) -> Str {
+  if unit.strip_suffix(".") is some(bare) and metric.is_unit(bare) { bare } else { unit }
 }
 
 const joining_words: List<Text> = ["and", "or", "to", "plus"]

@@ -103,12 +103,23 @@ fn check_colons(line: Int, content: Str) {
   }
 }
 
-// The note follows a comma and a space, so that "1,5 kg" isn't read as 1 with the note "5 kg".
+// A comma before a digit doesn't count, so that "1,5 kg" isn't read as 1 with the note "5 kg".
+fn amount_and_note(details: Str) -> (Str, Str) {
+  for at, byte in details.bytes {
+    if byte != ',' { continue }
+    after = details[at + 1..]
+    if after.chars.first() is some(next) and unicode.is_digit(next) { continue }
+    return (details[..at].trim(), after.trim())
+  }
+
+  (details, "")
+}
+
 fn Draft.add_ingredient(edit self, line: Int, content: Str) {
   check_colons(line, content)
   (name, details) = halves(content, ":")
   check_name(line, name)
-  (quantity, note) = halves(details, ", ")
+  (quantity, note) = amount_and_note(details)
   rate: Rate? = if amount.is_rate(quantity) { Rate { line, text: quantity } } else { none }
   ingredient = Ingredient { name, amount: amount.parse_listed(quantity), note, rate }
   @ingredients.push(ListedIngredient { line, ingredient })

@@ -39,6 +39,8 @@ pub spec fn quantity(measure: Measure) -> Ratio {
   measure.number.value().times(size_of(measure.unit))
 }
 
+pub fn is_unit(spelling: Str) -> Bool { unit_of(spelling) is not none }
+
 // Says how many grams or milliliters make one of a unit. Returns none unless it's metric.
 pub fn unit_size(unit: Str) -> Positive? { unit_of(unit)?.size }
 

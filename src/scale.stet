@@ -261,7 +261,11 @@ fn makes_of(makes: Str, factor: Fraction, rounds: Bool) -> Text {
     return rounded.total.text()
   }
 
-  if factor.is_one() { return makes }
+  if factor.is_one() {
+    is_metric = stated is :measured(measure) and metric.is_unit(measure.unit)
+    return if is_metric { makes.trim_suffix(".") } else { makes }
+  }
+
   made = scaled(stated, factor, is_weighed: true) else fail too_many_digits("makes:")
   made.text()
 }
