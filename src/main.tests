@@ -81,7 +81,8 @@ test "a file is only replaced if it's empty or begins as a card" (rest: List<u8>
           expect saved == CommandResult {} and read_file("card.svg") == image
         } else {
           expect read_file_bytes("card.svg") == contents
-          expect saved == refusal(2, "the card would overwrite a file that isn't a card")
+          kept = if contents == tea.bytes { "the recipe" } else { "a file that isn't a card" }
+          expect saved == refusal(2, "the card would overwrite {kept}")
         }
       }
     }
