@@ -91,6 +91,13 @@ done
 timeout 20 "$PROGRAM" long --times 3 -o card.svg 2> err
 [ ! -s err ]
 
+# So does text that's all mixed numbers and decimal commas.
+awk 'BEGIN { for (i = 1; i <= 50000; i++) printf "1,5 %d 1/2 ", i % 97; print "" }' > text
+awk 'NR == 1 { text = $0; next } { gsub("AMOUNT|ACTION", text "&"); print }' text blanks > long
+timeout 20 "$PROGRAM" long --times 3 -o card.svg 2> err
+[ ! -s err ]
+[ "$(grep -o "$(printf '[0-9]\302\2401/2')" card.svg | wc -l)" -eq 100000 ]  # with no-break spaces
+
 code=0
 chain 5000 | "$PROGRAM" > out 2> err || code=$?
 [ "$code" = 1 ]
