@@ -88,7 +88,8 @@ Nothing is rounded without `--round`, and an amount with too many digits to be e
     prepcard: line 5: can't scale the rate '18 g/kg'; give the whole amount, or 'as needed, 18 g/kg'
 
 That rule is a guess, and has limits:
-- It misses `2%`, `18 g/100 g`, `18 g / kg`, `1 tsp./lb`, `2/head` and `6 oz each`, which are scaled as amounts in words, as in "3 × 2%". It also misses `2 percent`, and three times that is "6 percent".
+- It misses `2%`, `18 g/100 g`, `18 g / kg`, `2/head` and `6 oz each`, which are scaled as amounts in words, as in "3 × 2%".
+- It also misses `1 tsp./lb` and `2 percent`, whose numbers are multiplied, to "3 tsp./lb" and "6 percent". Write any such rate after `as needed`.
 - It refuses some amounts that aren't rates, such as `2 cups milk/water` and `1 kg w/o bones`. Put those words in the note.
 
 ## Metric units
@@ -120,6 +121,15 @@ A refusal gives any total or remainder unscaled, and in the listed unit.
 - **Parts still add back.** If an ingredient's nearest parts don't come to its rounded total, as few as are needed are rounded the other way, those closest to a half first. In a tie, the earlier step has the extra gram. Every amount stays less than 1 g or 1 ml from the exact one.
 
 Other units, counts, amounts in words, shares of a batch, the factor, notes and actions aren't rounded, and the card gets no mark. The recipe still has to add up exactly.
+
+## Other limits
+
+- **A dot in a number is always a decimal point,** so `1.500 g` is "1.5 g". Write `1500 g`.
+- **A decimal that needs five or more places becomes a fraction,** so `0.33333 cups` is "33333/100000 cup". Write `1/3 cup`.
+- **A quantity in a name isn't scaled or marked,** so three times `yolks (about 6): 120 g` is "360 g yolks (about 6)". In a note, it would be marked.
+- **Only common one-word units match their plurals.** A step can take `1 ounce` from `4 ounces`, but not `1 fluid ounce` from `4 fluid ounces`, or `1 lb` from `2 lbs`. Spell the unit as it's listed, or take a share.
+- **Right-to-left text is set left to right.** In Hebrew or Arabic, a number can be parted from its unit, and the `1` and the `½` of `1½` can land on opposite sides of a word.
+- **Some text may stick out of its box.** A few rare letters and symbols do, such as ⟶ and 🌶. Japanese and Thai haven't been checked in a browser.
 
 ## What's proved, and what isn't
 
