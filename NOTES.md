@@ -1,7 +1,7 @@
 # Notes
 
 ## Open questions
-- Should `1 tsp./lb` and `18 g./kg` be rates? Their slash isn't directly between two letters, so for now they aren't, and three times the first is "3 tsp./lb", with no message.
+None.
 
 ## Rules that must always hold
 1. A step's cell spans exactly the ingredients that have gone into it.
