@@ -1,3 +1,5 @@
+import ./samples { measure }
+
 fn part_of(text: Str, top: Int, bottom: Int) -> Text? {
   parse(text).times(Fraction(top, bottom))?.text()
 }
@@ -97,9 +99,9 @@ test "an open amount has no parts" {
 }
 
 test "units match in the singular or the plural, and their case counts" {
-  cups = parse_measure("2 cups") else panic("it's a measure")
+  cups = measure("2 cups")
   expect cups.has_unit("cup") and not cups.has_unit("ml") and not cups.has_unit("")
-  spoons = parse_measure("2 T") else panic("it's a measure")
+  spoons = measure("2 T")
   expect spoons.has_unit("T") and not spoons.has_unit("t")
 }
 

@@ -1,5 +1,6 @@
 import ./random_recipes { random_recipe }
 import ./resolve
+import ./samples { recipe_text }
 import ./svg
 
 const toast = """
@@ -34,10 +35,7 @@ test "a card grows no wider than its words need" {
 }
 
 fn one_row_card(amount: Str, width: Int) -> Card {
-  lay_out(
-    resolve.read_recipe("recipe: x\ningredients:\ndill: {amount}\nsteps:\nx = dill: chop"),
-    width,
-  )
+  lay_out(resolve.read_recipe(recipe_text("dill: {amount}", ["x = dill: chop"])), width)
 }
 
 test "a long amount doesn't wrap while there's room to spare" {

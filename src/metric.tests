@@ -1,6 +1,6 @@
-fn weighed(text: Str) -> Text? {
-  as_weighed(amount.parse_measure(text) else panic("it's a measure"))?.text()
-}
+import ./samples { measure }
+
+fn weighed(text: Str) -> Text? { as_weighed(measure(text))?.text() }
 
 test "from 1 kg up, a whole number of grams is in kg, as a decimal" {
   expect weighed(each("1000 g", "1 kg")) == "1 kg"

@@ -1,10 +1,9 @@
 import ./resolve
+import ./samples { recipe_text }
 
 // Writes each panel as its rows, and then each step with the rows that it spans.
 fn outline(ingredients: Str, steps: [Str]) -> List<Text> {
-  recipe = resolve.read_recipe(
-    "recipe: Test\ningredients:\n{ingredients.replace(" ", "\n")}\nsteps:\n{steps.join("\n")}"
-  )
+  recipe = resolve.read_recipe(recipe_text(ingredients.replace(" ", "\n"), steps))
   arrange(recipe.steps).map(panel => {
     rows = panel.rows.map(row => match row {
       :portion(portion) => recipe.ingredients[portion.ingredient].name

@@ -1,9 +1,5 @@
 import ./random_recipes { mixed_number, random_recipe }
-
-// The one ingredient is on line 3, and the steps begin on line 5.
-fn recipe_text(ingredient: Str, steps: [Str]) -> Text {
-  "recipe: Test\ningredients:\n{ingredient}\nsteps:\n{steps.join("\n")}"
-}
+import ./samples { recipe_text }
 
 // Lists what each step takes, or else the mistake.
 fn outcome(ingredient: Str, steps: [Str]) -> Text {

@@ -1,4 +1,4 @@
-fn measure(text: Str) -> Measure { amount.parse_measure(text) else panic("it's a measure") }
+import ./samples { measure }
 
 fn nearest(text: Str) -> Text? { to_nearest(measure(text))?.text() }
 

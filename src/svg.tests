@@ -4,6 +4,7 @@ import ./card { Area, lay_out }
 import ./fraction { Fraction }
 import ./random_recipes { Factor, Model, Use, mixed_number, random_recipe, signs }
 import ./resolve
+import ./samples { recipe_text }
 
 type StepCount = Int where 1 <= it <= 9
 type Small = Int where 1 <= it <= 12
@@ -273,14 +274,10 @@ test "the amounts on the card add back to the chef's" (seed: u32, steps: StepCou
 test "the rounded parts on the card add back, each within a gram" (extra: u8, weights: [Small; 5]) {
   (total, all) = (500 + Int(extra), weights.sum())
   steps = List.filled_by(5, at => "s{at} = {weights[at]}/{all} of flour: sift").join("\n")
-  dish = resolve.read_recipe("""
-    recipe: Test
-    ingredients:
-    flour: {total} g
-    steps:
-    {steps}
-    dish = s0 + s1 + s2 + s3 + s4: stack
-    """)
+  dish = resolve.read_recipe(recipe_text("flour: {total} g", [
+    steps,
+    "dish = s0 + s1 + s2 + s3 + s4: stack",
+  ]))
   rows = boxes_in(draw(lay_out(dish, 800, rounds: true))).filter(box => box.words[0] == "flour")
   grams = rows.map(row => row.amount.trim_suffix(" g").to_int() else panic("it isn't whole"))
   expect grams.sum() == total

@@ -1,3 +1,5 @@
+import ./samples { measure }
+
 fn pantry() -> Names {
   var names = Names()
   for at, name in ["sugar", "Brown sugar", "00 flour", "cream of tartar", "eggs", "crème"] {
@@ -8,10 +10,7 @@ fn pantry() -> Names {
 }
 
 fn measured(at: Size, text: Str) -> Usage {
-  Usage {
-    source: :ingredient(at),
-    ask: :measured(amount.parse_measure(text) else panic("a measure")),
-  }
+  Usage { source: :ingredient(at), ask: :measured(measure(text)) }
 }
 
 test "reads each way of asking" {

@@ -1,5 +1,6 @@
 import ./panels as arranging
 import ./resolve
+import ./samples { recipe_text }
 
 fn plain_text(words: Passage) -> Text {
   words.words.map(word => word.text).join(" ").replace("\u{a0}", " ")
@@ -15,36 +16,28 @@ fn said(text: Str, factor: Fraction = fraction.one, rounds: Bool = false) -> Lis
 }
 
 test "a part names its total, and a part that's set aside is called out" {
-  expect said("""
-    recipe: Test
-    ingredients:
-    butter: 250 g, cold
-    steps:
-    base = 1/3 of butter: melt
-    hold back 1/4 for the pass
-    sauce = base + rest of butter: whisk
-    """)
-    == [
-      [
-        "",
-        "83⅓ g|butter (of 250 g, cold)",
-        "166⅔ g|butter (of 250 g, cold)",
-        "|1. melt hold back ¼ for the pass",
-        "|2. whisk",
-      ],
-    ]
+  text = recipe_text("butter: 250 g, cold", [
+    "base = 1/3 of butter: melt",
+    "hold back 1/4 for the pass",
+    "sauce = base + rest of butter: whisk",
+  ])
+  expect said(text) == [
+    [
+      "",
+      "83⅓ g|butter (of 250 g, cold)",
+      "166⅔ g|butter (of 250 g, cold)",
+      "|1. melt hold back ¼ for the pass",
+      "|2. whisk",
+    ],
+  ]
 }
 
 test "a quantity in a note isn't given again with each part" {
-  expect said("""
-    recipe: Test
-    ingredients:
-    sugar: 1 cup, 200 g
-    steps:
-    base = 1/4 of sugar: melt
-    sauce = base + rest of sugar: whisk
-    """)[0][1..3]
-    == ["¼ cup|sugar (of 1 cup, 200 g)", "¾ cup|sugar (of 1 cup, 200 g)"]
+  text = recipe_text("sugar: 1 cup, 200 g", [
+    "base = 1/4 of sugar: melt",
+    "sauce = base + rest of sugar: whisk",
+  ])
+  expect said(text)[0][1..3] == ["¼ cup|sugar (of 1 cup, 200 g)", "¾ cup|sugar (of 1 cup, 200 g)"]
 }
 
 test "a step's decimal is shown as one, and so is the rest" {
@@ -94,16 +87,12 @@ test "one decimal amount, wherever it's written, makes every part a decimal" {
 
   first = each(0..3)
   order = List.filled_by(3, at => (first + at) % 3)
-  expect said("""
-    recipe: Test
-    ingredients:
-    oil: {stated} cups
-    steps:
-    a = {asks[order[0]]} oil: x
-    b = a + {asks[order[1]]} oil: x
-    c = b + {asks[order[2]]} oil: x
-    """)[0][1..4]
-    == order.map(at => "{parts[at]} cup|oil (of {shown} cups)")
+  text = recipe_text("oil: {stated} cups", [
+    "a = {asks[order[0]]} oil: x",
+    "b = a + {asks[order[1]]} oil: x",
+    "c = b + {asks[order[2]]} oil: x",
+  ])
+  expect said(text)[0][1..4] == order.map(at => "{parts[at]} cup|oil (of {shown} cups)")
 }
 
 test "only an ingredient that a step takes in another unit follows the metric rule" {
@@ -127,14 +116,12 @@ test "the metric rule covers every part and the total, in the listed spelling" {
     ("1½ L", "½ l", "500 ml", "1 L", "1.5 L"),
     ("1200 mL", "62½ ml", "62.5 mL", "1137.5 mL", "1.2 l"),
   )
-  steps = "a = {ask} oil: x\nb = a + rest of oil: x"
-  expect said("recipe: Test\ningredients:\noil: {stated}\nsteps:\n{steps}")[0][1..3]
-    == ["{part}|oil (of {total})", "{rest}|oil (of {total})"]
+  text = recipe_text("oil: {stated}", ["a = {ask} oil: x", "b = a + rest of oil: x"])
+  expect said(text)[0][1..3] == ["{part}|oil (of {total})", "{rest}|oil (of {total})"]
 }
 
 test "a step may take all of an ingredient in another unit" {
-  expect said("recipe: Test\ningredients:\noil: 1/2 l\nsteps:\na = 500 ml oil: x")[0][1]
-    == "500 ml|oil"
+  expect said(recipe_text("oil: 1/2 l", ["a = 500 ml oil: x"]))[0][1] == "500 ml|oil"
 }
 
 test "the note on an ingredient that's used as needed is in each of its rows" {
@@ -151,20 +138,16 @@ test "the note on an ingredient that's used as needed is in each of its rows" {
 }
 
 test "a shared panel says where it goes, and its rows say where they're from" {
-  expect said("""
-    recipe: Test
-    ingredients:
-    flour: 1 kg
-    steps:
-    dough = flour: knead
-    hold back 1/3
-    base = dough: roll
-    pie = base + held dough: cover
-    """)
-    == [
-      ["[A] dough — make once: ⅔ for step 2, ⅓ for step 3", "1 kg|flour", "|1. knead hold back ⅓"],
-      ["pie", "⅔ batch|[A] dough", "⅓ batch|[A] dough held back", "|2. roll", "|3. cover"],
-    ]
+  text = recipe_text("flour: 1 kg", [
+    "dough = flour: knead",
+    "hold back 1/3",
+    "base = dough: roll",
+    "pie = base + held dough: cover",
+  ])
+  expect said(text) == [
+    ["[A] dough — make once: ⅔ for step 2, ⅓ for step 3", "1 kg|flour", "|1. knead hold back ⅓"],
+    ["pie", "⅔ batch|[A] dough", "⅓ batch|[A] dough held back", "|2. roll", "|3. cover"],
+  ]
 }
 
 const gratin = """
@@ -266,25 +249,18 @@ test "a part's note comes with the scaled total" {
     ("a jug, warm", Fraction(2, 1), "a jug|oil (of 2 × a jug, warm)"),
     ("a jug, warm", Fraction(1, 2), "¼ of a jug|oil (of ½ of a jug, warm)"),
   )
-  steps = "a = 1/2 of oil: x\nb = a + rest of oil: x"
-  expect said("recipe: Test\ningredients:\noil: {stated}\nsteps:\n{steps}", factor)[0][1..3]
-    == [row, row]
+  text = recipe_text("oil: {stated}", ["a = 1/2 of oil: x", "b = a + rest of oil: x"])
+  expect said(text, factor)[0][1..3] == [row, row]
 }
 
 test "rounded parts add back across panels, and the earliest step has the extra gram" {
-  shown = said(
-    """
-      recipe: Test
-      ingredients:
-      butter: 100 g
-      steps:
-      base = 1/3 of butter: melt
-      sauce = 1/3 of butter: brown
-      layers = 1/2 of sauce + rest of butter + base: layer
-      dish = layers + rest of sauce: pour
-      """,
-    rounds: true,
-  )
+  text = recipe_text("butter: 100 g", [
+    "base = 1/3 of butter: melt",
+    "sauce = 1/3 of butter: brown",
+    "layers = 1/2 of sauce + rest of butter + base: layer",
+    "dish = layers + rest of sauce: pour",
+  ])
+  shown = said(text, rounds: true)
   expect shown[0][1] == "33 g|butter (of 100 g)"
   expect shown[1][2..4] == ["33 g|butter (of 100 g)", "34 g|butter (of 100 g)"]
 }

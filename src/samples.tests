@@ -1,0 +1,9 @@
+// Makes the small inputs that the tests of several modules use.
+import ./amount { Measure }
+
+// The ingredients begin on line 3. If there's just one, the steps begin on line 5.
+pub fn recipe_text(ingredients: Str, steps: [Str]) -> Text {
+  "recipe: Test\ningredients:\n{ingredients}\nsteps:\n{steps.join("\n")}"
+}
+
+pub fn measure(text: Str) -> Measure { amount.parse_measure(text) else panic("it's a measure") }
