@@ -1,5 +1,6 @@
 // These tests run the real main on a simulated machine.
 import server/scenarios { CommandResult, read_file, read_file_bytes, run_command, write_file }
+import ./read_back { boxes_in }
 
 const tea = """
   recipe: Tea & <toast>
@@ -190,14 +191,10 @@ test "a scaled amount with too many digits is refused" with scenarios {
 }
 
 // Runs the tool, and gives the text in each box of its card.
-fn boxes_of(options: Str, recipe: Str) -> List<Text> {
+fn card_texts(options: Str, recipe: Str) -> List<Text> {
   printed = run_command(options, input: recipe)
   expect printed.exit_code == 0 and printed.stderr == ""
-  spaced = printed.stdout.replace("</text>", " ").replace("\u{a0}", " ")
-  spaced.split_text("<g>").list()[1..].map(box => {
-    text = box.split('>').map(piece => Text(piece.cut('<').0)).join("")
-    text.words().list().join(" ")
-  })
+  boxes_in(printed.stdout).map(box => box.text())
 }
 
 const puree = """
@@ -217,7 +214,7 @@ const puree = """
 
 test "--round shows rows and totals in whole grams, after scaling" with scenarios {
   with_tool(() => {
-    expect boxes_of("--makes 35 --round", puree) == [
+    expect card_texts("--makes 35 --round", puree) == [
       "Pommes purée makes 35 portions",
       "Scaled × 1 11/24. Numbers in notes and steps are not scaled.",
       "7.292 kg potatoes, peeled",
@@ -235,7 +232,7 @@ test "--round shows rows and totals in whole grams, after scaling" with scenario
 
 test "nothing is rounded without --round" with scenarios {
   with_tool(() => {
-    expect boxes_of("--makes 35", puree) == [
+    expect card_texts("--makes 35", puree) == [
       "Pommes purée makes 35 portions",
       "Scaled × 1 11/24. Numbers in notes and steps are not scaled.",
       "7291⅔ g potatoes, peeled",
@@ -281,7 +278,7 @@ const loaves = """
 
 test "--round works on a card that isn't scaled" with scenarios {
   with_tool(() => {
-    expect boxes_of("--round", loaves) == [
+    expect card_texts("--round", loaves) == [
       "Saffron loaves makes 6",
       "1 L milk",
       "0.0005 kg saffron",
@@ -316,7 +313,7 @@ const buns = """
 
 test "an ingredient with any amount under 10 g isn't rounded" with scenarios {
   with_tool(() => {
-    expect boxes_of("--round --times 1/3", buns) == [
+    expect card_texts("--round --times 1/3", buns) == [
       "Bun dough makes 567 g",
       "Scaled × ⅓. Numbers in notes and steps are not scaled.",
       "167 ml milk",
@@ -349,7 +346,7 @@ const trifle = """
 
 test "--round leaves counts, other units, words and batches alone" with scenarios {
   with_tool(() => {
-    expect boxes_of("--round --times 1¼", trifle) == [
+    expect card_texts("--round --times 1¼", trifle) == [
       "Trifle makes 1¼ × 2 large bowls",
       "Scaled × 1¼. Numbers in notes and steps are not scaled.",
       "[A] custard — make once: ⅔ for step 2, ⅓ for step 3",
@@ -393,7 +390,7 @@ test "the first rate is refused on a scaled card, and shown on any other" with s
       1,
       "line 5: can't scale the rate '18 g/kg'; give the whole amount, or 'as needed, 18 g/kg'",
     )
-    expect boxes_of("--makes 10", sausages) == [
+    expect card_texts("--makes 10", sausages) == [
       "Sausages makes 10",
       "1 kg pork, 100 g/portion",
       "18 g/kg salt",
@@ -478,9 +475,9 @@ const surf_and_turf = """
 
 test "a grade isn't taken for a count" with scenarios {
   with_tool(() => {
-    plain = boxes_of("", surf_and_turf)
+    plain = card_texts("", surf_and_turf)
     expect (plain[1], plain[4]) == ("80/20 beef, 2 lb", "16/20 shrimp, 2 lb")
-    expect boxes_of("--times 24/12", surf_and_turf) == [
+    expect card_texts("--times 24/12", surf_and_turf) == [
       "Surf and turf",
       "Scaled × 2. Numbers in notes and steps are not scaled.",
       "2 × 80/20 beef, 2 lb [not scaled]",
@@ -532,7 +529,7 @@ const cream_sauce = """
 
 test "a comma or a dot doesn't spoil a metric unit" with scenarios {
   with_tool(() => {
-    expect boxes_of("--times 35/24 --round", cream_sauce) == [
+    expect card_texts("--times 35/24 --round", cream_sauce) == [
       "Cream sauce makes 1.75 kg",
       "Scaled × 1 11/24. Numbers in notes and steps are not scaled.",
       "146 g butter (of 365 g, cold)",

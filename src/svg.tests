@@ -3,71 +3,16 @@ import random
 import ./card { Area, lay_out }
 import ./fraction { Fraction }
 import ./random_recipes { Factor, Model, Use, mixed_number, random_recipe, signs }
+import ./read_back { Drawn, boxes_in, number }
 import ./resolve
 import ./samples { recipe_text }
 
 type StepCount = Int where 1 <= it <= 9
 type Small = Int where 1 <= it <= 12
 
-// `words` has all of a box's text but its amount, and `inks` has the room that each line takes.
-data Drawn { area: Area, amount: Text, words: List<Text>, inks: List<Area> }
-
-fn attribute(tag: Str, name: Str) -> Text {
-  (_, some(rest)) = tag.cut_text(" {name}=\"") else panic("no {name} in {tag}")
-  rest.cut('"').0
-}
-
-fn number(tag: Str, name: Str) -> Int { attribute(tag, name).to_int() else panic("not a number") }
-
-fn read_box(group: Str) -> Drawn {
-  var amount = List<Text>(), words = List<Text>(), inks = List<Area>()
-  for line in group.split_text("<text").list()[1..] {
-    anchor = attribute(line, "text-anchor")
-    edit found = if anchor == "end" { amount } else { words }
-    var thousandths = 0, size = 0
-    for run in line.split_text("<tspan").list()[1..] {
-      text = (run.cut('>').1 else panic("an open tag")).cut('<').0
-      style = Style.all.first_where(
-        each => each.size == number(run, "font-size")
-          and each.is_bold == (number(run, "font-weight") == 700)
-      ) else panic("an unknown style")
-      thousandths += style.width(text)
-      size = max(size, style.size)
-      for word in text.words() { found.push(word.replace("\u{a0}", " ")) }
-    }
-
-    width = thousandths.ceil_div(1000)
-    before = match anchor {
-      "end" => width
-      "middle" => width / 2
-      else => 0
-    }
-
-    inks.push(Area {
-      x: number(line, "x") - before,
-      y: number(line, "y") - size * 3 / 4,
-      width,
-      height: size,
-    })
-  }
-
-  area = Area {
-    x: number(group, "x"),
-    y: number(group, "y"),
-    width: number(group, "width"),
-    height: number(group, "height"),
-  }
-
-  Drawn { area, amount: amount.join(" "), words, inks }
-}
-
 fn image_of(model: Model, width: Int, factor: Factor = Factor {}, rounds: Bool = false) -> Text {
   dish = resolve.read_recipe(model.text)
   draw(lay_out(dish, width, factor: Fraction(factor.top, factor.bottom), rounds: rounds))
-}
-
-fn boxes_in(image: Str) -> List<Drawn> {
-  image.split_text("<g>").list()[1..].map(group => read_box(group))
 }
 
 fn step_box(boxes: [Drawn], step: Int) -> Drawn {
