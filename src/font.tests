@@ -1,3 +1,9 @@
+test "measures text as Helvetica sets it" {
+  expect Style.plain.width("Wil") == (944 + 222 + 222) * 16
+  expect Style.strong.width("Wil~") == (944 + 278 + 278 + 584) * 16
+  expect Style.plain.width("crème") == Style.plain.width("creme") + 150 * 16
+}
+
 // In Liberation Sans an accented i is 278 thousandths wide, and a plain one 222.
 test "an accent can make its letter wider" { expect Style.plain.width("í") >= 278 * 16 }
 

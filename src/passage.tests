@@ -9,12 +9,6 @@ fn wrapped(passage: Passage, width: Int) -> List<Text> {
   passage.wrap(width).map(line => line.map(word => word.text).join("_"))
 }
 
-test "measures text as Helvetica sets it" {
-  expect Style.plain.width("Wil") == (944 + 222 + 222) * 16
-  expect Style.strong.width("Wil~") == (944 + 278 + 278 + 584) * 16
-  expect Style.plain.width("crème") == Style.plain.width("creme") + 150 * 16
-}
-
 test "wraps at spaces, and never inside a word" {
   passage = Passage.of(:plain, "fold in gently")
   expect wrapped(passage, 200) == ["fold_in_gently"]
