@@ -8,7 +8,7 @@ pub data Use { source: Int, step: Int, weight: Int, of: Int, is_held: Bool = fal
 // `top / bottom` of a unit, which is empty for a count.
 pub data Quantity { top: Int, bottom: Int, unit: Text, is_decimal: Bool = false }
 
-pub type Stated = measured(Quantity) | worded(Text) | open(Text)
+pub type Stated = measured(Quantity) | worded(Text) | open(Text) | unstated
 
 pub data Model {
   stated: List<Stated>,
@@ -55,7 +55,7 @@ fn random_amount(edit rng: random.Rng, taker_count: Int) -> Stated {
     2 => :measured(Quantity { top, bottom: rng.between(2, 8), unit: "cup" })
     3 => :measured(Quantity { top, bottom: 10.pow(rng.between(1, 3)), unit: "l", is_decimal: true })
     4 => :worded(pick(edit rng, worded))
-    _ if taker_count == 1 and rng.chance(0.5) => :open("")
+    _ if taker_count == 1 and rng.chance(0.5) => :unstated
     else => :open(pick(edit rng, open))
   }
 }
@@ -142,6 +142,7 @@ pub fn random_recipe(seed: u32, step_count: Size, mixes_units: Bool = false) -> 
   var ingredients = List.filled_by(model.stated.size, at => match model.stated[at] {
     :measured(all) => "i{at}: {write_stated(edit rng, all)}{model.note_of(at)}"
     :worded(words) | :open(words) => "i{at}: {words}{model.note_of(at)}"
+    :unstated => "i{at}: {model.note_of(at)}"
   })
 
   rng.shuffle(edit ingredients)
@@ -260,7 +261,7 @@ fn Quantity.in_unit(self, unit: Str) -> Quantity {
   Quantity { ..self, top: @top * size_of(@unit), bottom: @bottom * size_of(unit), unit }
 }
 
-// The metric rule, in the ticket's words.
+// The metric rule, as README.md gives it.
 fn Quantity.as_weighed(self) -> Quantity {
   if units_like(@unit).is_empty() { return self }
   (small, large) = if weight_units.has(@unit) { ("g", "kg") } else { ("ml", "l") }
@@ -345,7 +346,8 @@ pub fn Model.portion_row(self, use: Use, factor: Factor, rounds: Bool) -> (Text,
       if note.is_empty() { name } else { "{name} (of {factor.in_front_of(words)}{note})" },
     )
     :worded(words) => (factor.in_front_of(words), name + note)
-    :open(words) => (if words.is_empty() { factor.in_front_of("") } else { words }, name + note)
+    :open(words) => (words, name + note)
+    :unstated => (factor.in_front_of(""), name + note)
   }
 }
 

@@ -212,6 +212,7 @@ test "the amounts on the card add back to the chef's" (seed: u32, steps: StepCou
       }
       :worded(words) | :open(words) =>
         expect amounts.size > 0 and amounts.all(amount => amount == words)
+      :unstated => expect amounts == [""]
     }
   }
 }
