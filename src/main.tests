@@ -1,22 +1,7 @@
 // These tests run the real main on a simulated machine.
 import server/scenarios { CommandResult, read_file, read_file_bytes, run_command, write_file }
-import ./read_back { boxes_in }
-
-const tea = """
-  recipe: Tea & <toast>
-  ingredients:
-  leaves: 5 g
-  steps:
-  tea = leaves: steep </text> 3 min\u{7}
-  """
-
-fn with_tool(scene: fn()) {
-  scenarios.run(main, autostart: false, files: [("tea", tea)], scene)
-}
-
-fn refusal(exit_code: u8, message: Str) -> CommandResult {
-  CommandResult { exit_code, stderr: "prepcard: {message}\n" }
-}
+import ./command { card_texts, refusal, with_tool }
+import ./samples { tea, tea_for }
 
 test "prints or saves the same card, from a file or from standard input" with scenarios {
   with_tool(() => {
@@ -120,8 +105,6 @@ test "--times takes any number that a recipe does, and its form doesn't matter" 
   })
 }
 
-fn tea_for(makes: Str) -> Text { tea.replace("ingredients:", "makes: {makes}\ningredients:") }
-
 test "--makes scales by its number over the recipe's" with scenarios {
   with_tool(() => {
     scaled = run_command("--makes 60", input: tea_for("24 portions"))
@@ -188,13 +171,6 @@ test "a scaled amount with too many digits is refused" with scenarios {
     expect run_command("--makes 9223372036854775807", input: tea_for("1/2"))
       == refusal(1, "an amount of 'makes:' has too many digits to work out exactly")
   })
-}
-
-// Runs the tool, and gives the text in each box of its card.
-fn card_texts(options: Str, recipe: Str) -> List<Text> {
-  printed = run_command(options, input: recipe)
-  expect printed.exit_code == 0 and printed.stderr == ""
-  boxes_in(printed.stdout).map(box => box.text())
 }
 
 const puree = """
@@ -371,93 +347,6 @@ test "--round is in the help, and takes no value" with scenarios {
     expect run_command("--round tea") == run_command("tea")
     expect run_command("tea --round=5").exit_code == 2
   })
-}
-
-const sausages = """
-  recipe: Sausages
-  makes: 10
-  ingredients:
-  pork: 1 kg, 100 g/portion
-  salt: 18 g/kg
-  pepper: 2 g per kg
-  steps:
-  farce = pork + salt + pepper: grind, and stuff
-  """
-
-test "the first rate is refused on a scaled card, and shown on any other" with scenarios {
-  with_tool(() => {
-    expect run_command("--makes 30", input: sausages) == refusal(
-      1,
-      "line 5: can't scale the rate '18 g/kg'; give the whole amount, or 'as needed, 18 g/kg'",
-    )
-    expect card_texts("--makes 10", sausages) == [
-      "Sausages makes 10",
-      "1 kg pork, 100 g/portion",
-      "18 g/kg salt",
-      "2 g per kg pepper",
-      "1. grind, and stuff",
-    ]
-  })
-}
-
-// Gives the refusal, or none if there's a card.
-fn mistake_in(recipe: Str, factor: Fraction, rounds: Bool = false) -> Mistake? {
-  _ = make_card(recipe, 800, :times(factor), rounds) catch mistake { return mistake }
-  none
-}
-
-fn rate_mistake(line: Int, rate: Str) -> Mistake {
-  Mistake {
-    line,
-    message: "can't scale the rate '{rate}'; give the whole amount, or 'as needed, {rate}'",
-  }
-}
-
-test "no rate is scaled, however it's written, and the advice that's given works" {
-  rate = each("18g", "0.50 kg", "1 1/2 fl oz", "2-3 T", "a pinch", "5 г", "2 ग्रा")
-    + each("/kg", "/L of stock", "/œuf", "/人", " per kg", " PER 100 g", " (Per head)", "-per-lb")
-  recipe = tea.replace("5 g", "{rate}, dry")
-  for (factor, rounds) in [(Fraction(3, 1), false), (Fraction(1, 2), true)] {
-    expect mistake_in(recipe, factor, rounds) == rate_mistake(3, rate)
-    expect mistake_in(recipe, fraction.one, rounds) is none
-    expect mistake_in(tea.replace("5 g", "as needed, {rate}"), factor, rounds) is none
-  }
-}
-
-test "no other amount is a rate" {
-  stated = each(
-    "1/2 cup",
-    "2 peppers",
-    "3 perch",
-    "1 caper",
-    "2 éper",
-    "2 e\u{301}per",
-    "1 cup/240 ml",
-    "18 g/100 g",
-    "18 g / kg",
-    "1 tsp./lb",
-    "2/head",
-    "5 g/",
-    "2%",
-  )
-  expect mistake_in(tea.replace("5 g", stated), Fraction(3, 1)) is none
-}
-
-test "a rate in a name, a note or 'makes:' doesn't count" {
-  rate = each("2 g/cup", "2 g per cup")
-  recipe =
-    each(tea.replace("leaves", "leaves {rate}"), tea.replace("5 g", "5 g, {rate}"), tea_for(rate))
-  expect mistake_in(recipe, Fraction(3, 1)) is none
-}
-
-test "the rate that's refused is the first listed, and not the first used" {
-  recipe = sausages.replace("salt + pepper", "pepper + salt")
-  expect mistake_in(recipe, Fraction(3, 1)) == rate_mistake(5, "18 g/kg")
-}
-
-test "a recipe that doesn't add up is refused for that, and not for its rate" {
-  expect mistake_in(sausages.replace("+ pepper", "+ 1/2 of pepper"), Fraction(3, 1))
-    == Mistake { line: 6, message: "no step uses the last ½ of 2 g per kg of 'pepper'" }
 }
 
 const surf_and_turf = """

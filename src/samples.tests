@@ -7,3 +7,13 @@ pub fn recipe_text(ingredients: Str, steps: [Str]) -> Text {
 }
 
 pub fn measure(text: Str) -> Measure { amount.parse_measure(text) else panic("it's a measure") }
+
+pub const tea = """
+  recipe: Tea & <toast>
+  ingredients:
+  leaves: 5 g
+  steps:
+  tea = leaves: steep </text> 3 min\u{7}
+  """
+
+pub fn tea_for(makes: Str) -> Text { tea.replace("ingredients:", "makes: {makes}\ningredients:") }
