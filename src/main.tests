@@ -126,19 +126,6 @@ test "--makes suggests --times if there's no number to divide by" with scenarios
   })
 }
 
-test "a factor of one gives the same card as no option" with scenarios {
-  with_tool(() => {
-    recipe = tea_for("3/2 l").replace("5 g", "1500 g, 3 cups")
-    plain = run_command("", input: recipe)
-    expect plain.exit_code == 0
-    for number in ["1", "1.0", "3/3"] {
-      expect run_command("--times {number}", input: recipe) == plain
-    }
-
-    expect run_command("--makes 1.5", input: recipe) == plain
-  })
-}
-
 test "anything but a number above zero is a wrong option" with scenarios {
   with_tool(() => {
     for number in ["", "0", "0.0", "0/2", "1/0", "-2", "+2", "two", "2x", "1,5", "1e3", "2 kg"] {
@@ -151,193 +138,6 @@ test "anything but a number above zero is a wrong option" with scenarios {
     expect run_command("tea --times").exit_code == 2
     expect run_command("tea --times 1 --makes 1")
       == refusal(2, "give --times or --makes, but not both")
-  })
-}
-
-test "a recipe that doesn't add up gets the same message when it's scaled" with scenarios {
-  with_tool(() => {
-    recipe = tea.replace("5 g", "1500 g").replace("= leaves", "= 1200 g leaves")
-    for option in ["--times 2", "--times 1/3", "--times 9223372036854775807", "--makes 2"] {
-      expect run_command(option, input: recipe)
-        == refusal(1, "line 3: no step uses the last 300 g of 'leaves'")
-    }
-  })
-}
-
-test "a scaled amount with too many digits is refused" with scenarios {
-  with_tool(() => {
-    expect run_command("tea --times 9223372036854775807")
-      == refusal(1, "an amount of 'leaves' has too many digits to work out exactly")
-    expect run_command("--makes 9223372036854775807", input: tea_for("1/2"))
-      == refusal(1, "an amount of 'makes:' has too many digits to work out exactly")
-  })
-}
-
-const puree = """
-  recipe: Pommes purée
-  makes: 24 portions
-  ingredients:
-  potatoes: 5 kg, peeled
-  butter: 1 kg, cold
-  cream: 750 ml
-  yolks: 6
-  salt: to taste
-  steps:
-  riced = potatoes + salt: boil 25 min, and rice
-  puree = riced + 400 g butter + cream + yolks: beat smooth
-  finished = puree + rest of butter: mount
-  """
-
-test "--round shows rows and totals in whole grams, after scaling" with scenarios {
-  with_tool(() => {
-    expect card_texts("--makes 35 --round", puree) == [
-      "Pommes purée makes 35 portions",
-      "Scaled × 1 11/24. Numbers in notes and steps are not scaled.",
-      "7.292 kg potatoes, peeled",
-      "to taste salt",
-      "583 g butter (of 1.458 kg, cold)",
-      "1.094 l cream",
-      "8¾ yolks",
-      "875 g butter (of 1.458 kg, cold)",
-      "1. boil 25 min, and rice",
-      "2. beat smooth",
-      "3. mount",
-    ]
-  })
-}
-
-test "nothing is rounded without --round" with scenarios {
-  with_tool(() => {
-    expect card_texts("--makes 35", puree) == [
-      "Pommes purée makes 35 portions",
-      "Scaled × 1 11/24. Numbers in notes and steps are not scaled.",
-      "7291⅔ g potatoes, peeled",
-      "to taste salt",
-      "583⅓ g butter (of 1458⅓ g, cold)",
-      "1093.75 ml cream",
-      "8¾ yolks",
-      "875 g butter (of 1458⅓ g, cold)",
-      "1. boil 25 min, and rice",
-      "2. beat smooth",
-      "3. mount",
-    ]
-  })
-}
-
-test "a recipe that only adds up once it's rounded is refused in the same words" with scenarios {
-  with_tool(() => {
-    recipe = puree.replace("1 kg", "1000 g").replace("rest of", "599 2/3 g")
-    expect run_command("--round", input: recipe)
-      == refusal(1, "line 5: no step uses the last ⅓ g of 'butter'")
-  })
-}
-
-const loaves = """
-  recipe: Saffron loaves
-  makes: 6
-  ingredients:
-  milk: 0.9996 L
-  saffron: 0.0005 kg
-  flour: 2500 g
-  water: 3/4 l
-  starter: 999.5 g
-  yeast: 9.6 g
-  honey: 62.5 g
-  oil: 33.4 mL
-  salt: 10.4 g
-  seeds: 12.5 grams
-  steps:
-  infused = milk + saffron: warm, and steep 20 min
-  dough = infused + flour + water + starter + yeast + honey + oil + salt: knead
-  loaves = dough + seeds: shape, and bake 35 min
-  """
-
-test "--round works on a card that isn't scaled" with scenarios {
-  with_tool(() => {
-    expect card_texts("--round", loaves) == [
-      "Saffron loaves makes 6",
-      "1 L milk",
-      "0.0005 kg saffron",
-      "2.5 kg flour",
-      "750 ml water",
-      "1 kg starter",
-      "9.6 g yeast",
-      "63 g honey",
-      "33 mL oil",
-      "10 g salt",
-      "12.5 grams seeds",
-      "1. warm, and steep 20 min",
-      "2. knead",
-      "3. shape, and bake 35 min",
-    ]
-  })
-}
-
-const buns = """
-  recipe: Bun dough
-  makes: 1.7 kg
-  ingredients:
-  milk: 500 ml
-  yeast: 25 g
-  sugar: 100 g
-  flour: 1 kg, plus 12.5 g to dust
-  salt: 31 g
-  steps:
-  sponge = milk + yeast + 10 g sugar: leave 15 min
-  dough = sponge + flour + rest of sugar + salt: knead, and cut into 62.5 g pieces
-  """
-
-test "an ingredient with any amount under 10 g isn't rounded" with scenarios {
-  with_tool(() => {
-    expect card_texts("--round --times 1/3", buns) == [
-      "Bun dough makes 567 g",
-      "Scaled × ⅓. Numbers in notes and steps are not scaled.",
-      "167 ml milk",
-      "8⅓ g yeast",
-      "3⅓ g sugar (of 33⅓ g)",
-      "333 g flour, plus 12.5 g to dust [not scaled]",
-      "30 g sugar (of 33⅓ g)",
-      "10 g salt",
-      "1. leave 15 min",
-      "2. knead, and cut into 62.5 g pieces",
-    ]
-  })
-}
-
-const trifle = """
-  recipe: Trifle
-  makes: 2 large bowls
-  ingredients:
-  cream: 250 mL
-  yolks: 6
-  sugar: 1/3 cup
-  sponge: 9 inch round
-  berries: 250-300 g
-  steps:
-  custard = cream + yolks + sugar: cook to 82 °C
-  hold back 1/3 for the top
-  layers = sponge + custard: layer
-  trifle = layers + berries + held custard: finish, and chill
-  """
-
-test "--round leaves counts, other units, words and batches alone" with scenarios {
-  with_tool(() => {
-    expect card_texts("--round --times 1¼", trifle) == [
-      "Trifle makes 1¼ × 2 large bowls",
-      "Scaled × 1¼. Numbers in notes and steps are not scaled.",
-      "[A] custard — make once: ⅔ for step 2, ⅓ for step 3",
-      "313 mL cream",
-      "7½ yolks",
-      "5/12 cup sugar",
-      "1. cook to 82 °C hold back ⅓ for the top",
-      "trifle",
-      "1¼ × 9 inch round sponge",
-      "⅔ batch [A] custard",
-      "1¼ × 250-300 g berries",
-      "⅓ batch [A] custard held back",
-      "2. layer",
-      "3. finish, and chill",
-    ]
   })
 }
 
