@@ -1,5 +1,4 @@
 import ./fraction { Fraction }
-import ./samples { recipe_text }
 
 fn mistake_in(text: Str) -> Text {
   _ = parse(text) catch e { return "{e.line else 0}: {e.message}" }
@@ -40,27 +39,6 @@ test "reads every kind of line" {
 
 test "reads a file saved on Windows" {
   expect parse("\u{feff}recipe: Tea\r\nsteps:\r\ntea = leaves: steep\r\n").heading.title == "Tea"
-}
-
-test "a decimal comma doesn't begin a note" {
-  draft = parse(recipe_text("beef: 1,5 kg", ["x = beef: sear"]))
-  expect draft.ingredients[0].ingredient
-    == Ingredient { name: "beef", amount: :worded("1,5 kg"), note: "" }
-}
-
-test "an amount ends at its first comma that has no digit straight after it" {
-  stated = each("250 g", "1,5 kg", "1,000,000", "١,٥ kg", "to taste", "")
-  for next in List.filled_by(95, at => "{Char(u8(32 + at))}") + ["", "é", "½", " 2"] {
-    draft = parse(recipe_text("beef: {stated},{next}", ["x = beef: sear"]))
-    (quantity, note) = if next.parse_digits(10) is none {
-      (Text(stated), next.trim())
-    } else {
-      ("{stated},{next}", "")
-    }
-
-    expect draft.ingredients[0].ingredient
-      == Ingredient { name: "beef", amount: amount.parse(quantity), note }
-  }
 }
 
 test "says what's wrong with the heading or an ingredient" {

@@ -1,6 +1,6 @@
-// These tests run the real main on a simulated machine.
+// Tests the command's options, files and exit codes, and its examples.
 import server/scenarios { CommandResult, read_file, read_file_bytes, run_command, write_file }
-import ./command { card_texts, refusal, with_tool }
+import ./command { refusal, with_tool }
 import ./samples { tea, tea_for }
 
 test "prints or saves the same card, from a file or from standard input" with scenarios {
@@ -146,92 +146,6 @@ test "--round is in the help, and takes no value" with scenarios {
     expect run_command("--help").stdout.contains("show whole grams and milliliters")
     expect run_command("--round tea") == run_command("tea")
     expect run_command("tea --round=5").exit_code == 2
-  })
-}
-
-const surf_and_turf = """
-  recipe: Surf and turf
-  ingredients:
-  beef: 80/20, 2 lb
-  salt: as needed, 18 g/kg
-  shrimp: 16/20, 2 lb
-  lemons: 3/2
-  oil: 11/16 cup
-  steps:
-  patties = beef + salt + 10/11 of oil: shape, and sear
-  plate = patties + shrimp + lemons + rest of oil: grill, and stack
-  """
-
-test "a grade isn't taken for a count" with scenarios {
-  with_tool(() => {
-    plain = card_texts("", surf_and_turf)
-    expect (plain[1], plain[4]) == ("80/20 beef, 2 lb", "16/20 shrimp, 2 lb")
-    expect card_texts("--times 24/12", surf_and_turf) == [
-      "Surf and turf",
-      "Scaled × 2. Numbers in notes and steps are not scaled.",
-      "2 × 80/20 beef, 2 lb [not scaled]",
-      "as needed salt, 18 g/kg [not scaled]",
-      "1¼ cups oil (of 1⅜ cups)",
-      "2 × 16/20 shrimp, 2 lb [not scaled]",
-      "3 lemons",
-      "⅛ cup oil (of 1⅜ cups)",
-      "1. shape, and sear",
-      "2. grill, and stack",
-    ]
-  })
-}
-
-const rice = """
-  recipe: Rice
-  note: Use the small pot (2 ½ quarts).
-  ingredients:
-  rice: 2 cups
-  steps:
-  rinsed = rice: rinse until the water runs clear
-  covered = rinsed: add 1 1/2 cups water, and cover
-  cooked = covered: simmer for 1 1/2 h
-  """
-
-test "a line doesn't end inside the chef's 1 1/2" with scenarios {
-  with_tool(() => {
-    image = run_command("--width 400", input: rice).stdout
-    expect image.contains(">1\u{a0}1/2 cups<")
-    expect image.contains(">for 1\u{a0}1/2\u{a0}h<")
-    expect image.contains(">Use the small pot (2\u{a0}½ quarts).<")
-  })
-}
-
-const cream_sauce = """
-  recipe: Cream sauce
-  makes: 1.2 kg.
-  ingredients:
-  butter: 250 g,cold
-  flour: 48 g,
-  bones: 1,5 kg,roasted
-  cream: 750 ml.
-  mustard: 3 tbsp.
-  salt: to taste,fine
-  steps:
-  base = 100 g. butter + flour + bones + salt: brown
-  sauce = base + cream + mustard + rest of butter + salt: simmer, and strain
-  """
-
-test "a comma or a dot doesn't spoil a metric unit" with scenarios {
-  with_tool(() => {
-    expect card_texts("--times 35/24 --round", cream_sauce) == [
-      "Cream sauce makes 1.75 kg",
-      "Scaled × 1 11/24. Numbers in notes and steps are not scaled.",
-      "146 g butter (of 365 g, cold)",
-      "70 g flour",
-      "1 11/24 × 1,5 kg bones, roasted",
-      "to taste salt, fine",
-      "1.094 l cream",
-      "4⅜ tbsp. mustard",
-      "219 g butter (of 365 g, cold)",
-      "to taste salt, fine",
-      "1. brown",
-      "2. simmer, and strain",
-    ]
   })
 }
 

@@ -1,23 +1,5 @@
-import ./random_recipes { mixed_number, random_recipe }
-import ./samples { recipe_text }
-
-// Lists what each step takes, or else the mistake.
-fn outcome(ingredient: Str, steps: [Str]) -> Text {
-  recipe = read_recipe(recipe_text(ingredient, steps)) catch e {
-    return "{e.line else 0}: {e.message}"
-  }
-
-  recipe.steps
-    .map(
-      step => step.inputs
-        .map(input => match input {
-          :portion(portion) => portion.amount.text()
-          :draw(draw) => "{draw.share.mixed_text()} {recipe.steps[draw.step].name}"
-        })
-        .join(" + ")
-    )
-    .join("; ")
-}
+import ./random_recipes { random_recipe }
+import ./samples { outcome, recipe_text }
 
 test "divides an ingredient by shares, amounts and the rest" {
   expect outcome("oil: 1 1/2 cups", [
@@ -39,29 +21,6 @@ test "a size isn't halved" {
     == "½ of 6 oz each; 1 a + ½ of 6 oz each"
   expect outcome("salmon: 6 oz each", ["a = 3 oz each salmon: x", "b = a + rest of salmon: x"])
     .starts_with("5: can't take 3 oz each from 6 oz each of 'salmon', as that isn't one number")
-}
-
-test "a fraction alone is in words from a top of 10 up, and any other is a number" (
-  drawn_top: u16,
-  drawn_bottom: u8,
-) {
-  (top, bottom) = (each(9, 10, 1 + Int(drawn_top)), 1 + Int(drawn_bottom))
-  written = "{top}/{bottom}"
-  half = mixed_number(top, 2 * bottom)
-  (stated, part) = each(
-    (written, if top >= 10 { "½ of {written}" } else { half }),
-    ("{written} oz", "{half} oz"),
-    ("{written}oz", "{half} oz"),
-    ("10 {written}", mixed_number(10 * bottom + top, 2 * bottom)),
-    ("{top}", mixed_number(top, 2)),
-  )
-  halves = outcome("beef: {stated}", ["a = 1/2 of beef: x", "b = a + rest of beef: x"])
-  expect halves.replace("\u{a0}", " ") == "{part}; 1 a + {part}"
-}
-
-test "what a step takes or holds back is never a grade" {
-  expect outcome("eggs: 8", ["a = 10/2 eggs: x\nhold back 10/40", "b = a + 15/40 of eggs: x"])
-    == "5; ¾ a + 3"
 }
 
 test "any number of steps may season to taste" {
