@@ -1,7 +1,7 @@
 // Tests the command's options, files and exit codes, and its examples.
 import server/scenarios { CommandResult, read_file, read_file_bytes, run_command, write_file }
 import ./command { refusal, with_tool }
-import ./samples { tea, tea_for }
+import ./samples { recipe_text, tea, tea_for }
 
 test "prints or saves the same card, from a file or from standard input" with scenarios {
   with_tool(() => {
@@ -27,6 +27,15 @@ test "warns if the card can't be as narrow as was asked" with scenarios {
     expect run_command("tea -w 500").stdout.contains(`viewBox="0 0 500 `)
     expect run_command("tea -w 50 -o card.svg")
       == refusal(0, "the card is 170 pixels wide, as its words don't fit in 50")
+  })
+}
+
+test "a card that's too wide is still printed, and is as narrow as its words allow" with scenarios {
+  with_tool(() => {
+    printed = run_command("--width 50", input: recipe_text("leaves: 5 g", ["tea = leaves: steep"]))
+    expect CommandResult { ..printed, stdout: "" }
+      == refusal(0, "the card is 161 pixels wide, as its words don't fit in 50")
+    expect printed.stdout.contains(`viewBox="0 0 161 130"`)
   })
 }
 

@@ -1,3 +1,5 @@
+import server/scenarios
+import ./command { card_texts, with_tool }
 import ./samples { measure }
 
 fn weighed(text: Str) -> Text? { as_weighed(measure(text))?.text() }
@@ -33,4 +35,32 @@ test "an amount is only refused if it doesn't fit in the unit that it's shown in
   expect weighed("9223372036854775807 kg") == "9223372036854775807 kg"
   expect weighed("9223372036854775807 g") == "9223372036854775.807 kg"
   expect weighed("9223372036854775807/3 kg") is none
+}
+
+const custard = """
+  recipe: Custard
+  makes: 3/2 l.
+  ingredients:
+  milk: 1¼ L
+  cream: 1½ cups
+  sugar: 3/4 kg
+  steps:
+  slurry = 250 mL milk + 0.25 cup cream + 1/3 of sugar: whisk
+  custard = slurry + rest of milk + rest of cream + rest of sugar: cook
+  """
+
+test "a step's other unit or decimal only changes its own ingredient" with scenarios {
+  with_tool(() => {
+    expect card_texts("", custard) == [
+      "Custard makes 3/2 l",
+      "250 ml milk (of 1.25 L)",
+      "0.25 cup cream (of 1½ cups)",
+      "¼ kg sugar (of ¾ kg)",
+      "1 L milk (of 1.25 L)",
+      "1.25 cups cream (of 1½ cups)",
+      "½ kg sugar (of ¾ kg)",
+      "1. whisk",
+      "2. cook",
+    ]
+  })
 }

@@ -1,3 +1,5 @@
+import server/scenarios
+import ./command { card_texts, with_tool }
 import ./resolve
 import ./samples { recipe_text }
 
@@ -42,4 +44,42 @@ test "a held part only needs a panel if a step uses it" {
     == ["a b | x 0..1, y 0..2"]
   expect outline("a b", ["x = a: mix", "hold back 1/4", "y = x + b: mix", "z = y + held x: top"])
     == ["a | x 0..1", "¾x b ¼x | y 0..2, z 0..3"]
+}
+
+const chicken_pie = """
+  recipe: Chicken pie
+  ingredients:
+  bones: 2 kg
+  roux: 120 g
+  chicken: 1 kg
+  pastry: 2 sheets
+  steps:
+  stock = bones: simmer 3 h
+  hold back 1/4 for the pass
+  sauce = roux + 1/2 of stock: whisk
+  filling = chicken + rest of stock + 2/3 of sauce: poach
+  pie = filling + pastry + rest of sauce: bake 40 min at 190 °C
+  """
+
+test "a shared preparation may go into another, and have a part set aside" with scenarios {
+  with_tool(() => {
+    expect card_texts("", chicken_pie) == [
+      "Chicken pie",
+      "[A] stock — make once: ½ for step 2, ¼ for step 3",
+      "2 kg bones",
+      "1. simmer 3 h hold back ¼ for the pass",
+      "[B] sauce — make once: ⅔ for step 3, ⅓ for step 4",
+      "120 g roux",
+      "½ batch [A] stock",
+      "2. whisk",
+      "pie",
+      "1 kg chicken",
+      "¼ batch [A] stock",
+      "⅔ batch [B] sauce",
+      "2 sheets pastry",
+      "⅓ batch [B] sauce",
+      "3. poach",
+      "4. bake 40 min at 190 °C",
+    ]
+  })
 }

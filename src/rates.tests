@@ -101,3 +101,22 @@ test "a recipe that doesn't add up is refused for that, and not for its rate" {
   expect mistake_in(sausages.replace("+ pepper", "+ 1/2 of pepper"), Fraction(3, 1))
     == Mistake { line: 6, message: "no step uses the last ½ of 2 g per kg of 'pepper'" }
 }
+
+const bacon = """
+  recipe: Bacon
+  ingredients:
+  belly: 2 kg
+  salt: 25 g/kg
+  sugar: 20 g
+  steps:
+  bacon = belly + salt + sugar: rub
+  """
+
+test "an unused ingredient or a missing 'makes:' is refused before a rate" with scenarios {
+  with_tool(() => {
+    expect run_command("--times 2", input: bacon.replace(" + sugar", ""))
+      == refusal(1, "line 5: no step uses 'sugar'")
+    expect run_command("--makes 2", input: bacon)
+      == refusal(1, "--makes needs a line 'makes:'; use --times instead")
+  })
+}

@@ -229,3 +229,30 @@ test "--round leaves counts, other units, words and batches alone" with scenario
     ]
   })
 }
+
+const kouign_amann = """
+  recipe: Kouign-amann
+  ingredients:
+  sugar: 100 g
+  butter: 125 g
+  steps:
+  first = 1/3 of sugar + 1/2 of butter: fold
+  second = first + 1/3 of sugar + rest of butter: fold again
+  cake = second + rest of sugar: bake
+  """
+
+test "equal parts add back, whether their nearest grams are too few or too many" with scenarios {
+  with_tool(() => {
+    expect card_texts("--round", kouign_amann) == [
+      "Kouign-amann",
+      "34 g sugar (of 100 g)",
+      "63 g butter (of 125 g)",
+      "33 g sugar (of 100 g)",
+      "62 g butter (of 125 g)",
+      "33 g sugar (of 100 g)",
+      "1. fold",
+      "2. fold again",
+      "3. bake",
+    ]
+  })
+}
