@@ -1,8 +1,10 @@
 // Rounds metric amounts to whole grams. All that's said of grams here goes for milliliters too.
-import ./amount { Measure }
+import ./amount { Amount, Measure }
 import ./fraction { Fraction, Positive }
 import ./metric
 import ./ratio { Ratio }
+import ./recipe { Recipe, taken_from }
+import ./scale { too_many_digits }
 
 // Anything under this many grams goes on the fine scale.
 const least_rounded = 10
@@ -46,28 +48,28 @@ fn Grams.has_larger_fraction(self, other: Grams) -> Bool {
   (@top % @bottom) * other.bottom > (other.top % other.bottom) * @bottom
 }
 
-pub spec fn is_due(unit: Str, grams: Ratio) -> Bool {
+spec fn is_due(unit: Str, grams: Ratio) -> Bool {
   (metric.is_weight(unit) or metric.is_volume(unit)) and grams.top >= 10 * grams.bottom
 }
 
-pub spec fn whole_grams(shown: Measure) -> Int {
+spec fn whole_grams(shown: Measure) -> Int {
   metric.quantity(shown).top / metric.quantity(shown).bottom
 }
 
 // Says that `shown` is a whole number of grams, in a unit that converts to the listed one.
-pub spec fn is_whole(shown: Measure, listed: Str) -> Bool {
+spec fn is_whole(shown: Measure, listed: Str) -> Bool {
   metric.convert(shown.unit, listed)
     and metric.quantity(shown).equals(Ratio { top: whole_grams(shown), bottom: 1 })
 }
 
-pub fn applies_to(exact: Measure) -> Bool {
+fn applies_to(exact: Measure) -> Bool {
   claim result == is_due(exact.unit, metric.quantity(exact))
 
   metric.unit_size(exact.unit) is not none and Grams.of(exact).floor() >= least_rounded
 }
 
 // Returns none if the answer needs more than 64 bits.
-pub fn to_nearest(exact: Measure) -> Measure? {
+fn to_nearest(exact: Measure) -> Measure? {
   claim if result is some(shown) {
     is_whole(shown, exact.unit) and metric.quantity(exact).rounds_to(whole_grams(shown))
   }
@@ -77,7 +79,7 @@ pub fn to_nearest(exact: Measure) -> Measure? {
 
 // Rounds the parts of `total` so that they add back to what `to_nearest` gives for it. Returns none
 // if an answer needs more than 64 bits.
-pub fn parts_of(total: Measure, parts: [Measure]) -> List<Measure>? {
+fn parts_of(total: Measure, parts: [Measure]) -> List<Measure>? {
   proved require ratio.total(parts.map(part => metric.quantity(part)))
     .equals(metric.quantity(total))
   claim if result is some(shown) {
@@ -161,4 +163,136 @@ fn weighed(grams: i128, unit: Str) -> Measure? {
   shown = try metric.as_weighed(listed)
   proof ratio.same_whole(metric.quantity(shown), metric.quantity(listed), grams)
   shown
+}
+
+// All of one ingredient's amounts, in whole grams or milliliters. A portion's is at its `place`.
+pub data Rounded { total: Measure, parts: List<Measure> }
+
+pub fn Rounded.amounts_of(self, portion: recipe.Portion) -> scale.Amounts {
+  scale.Amounts { part: :measured(@parts[portion.place]), total: :measured(@total) }
+}
+
+// Says that the total is the nearest gram, that each part is less than a gram from its exact share,
+// and that the parts add back to the total.
+spec fn Rounded.is_true_to(self, stated: Amount, shares: [Ratio], factor: Ratio) -> Bool {
+  :measured(all) = stated else return false
+  exact = metric.quantity(all).times(factor)
+  is_whole(@total, all.unit)
+    and exact.rounds_to(whole_grams(@total))
+    and @parts.sum(part => whole_grams(part)) == whole_grams(@total)
+    and @parts.size == shares.size
+    and every at, part in @parts {
+      is_whole(part, all.unit) and exact.times(shares[at]).is_near(whole_grams(part))
+    }
+}
+
+spec fn is_to_be_rounded(stated: Amount, shares: [Ratio], factor: Ratio) -> Bool {
+  stated is :measured(all) and every share in shares {
+    is_due(all.unit, metric.quantity(all).times(factor).times(share))
+  }
+}
+
+spec fn is_rounded_right(shown: Rounded?, stated: Amount, shares: [Ratio], factor: Ratio) -> Bool {
+  rounded = shown else return not is_to_be_rounded(stated, shares, factor)
+  is_to_be_rounded(stated, shares, factor) and rounded.is_true_to(stated, shares, factor)
+}
+
+spec fn shares_of(dish: Recipe, ingredient: Size) -> [Ratio] {
+  taken_from(dish.steps, :ingredient(ingredient)).map(input => input.share())
+}
+
+// Leaves out the ingredients that aren't rounded.
+pub fn round_ingredients(dish: Recipe, factor: Fraction) -> Map<Size, Rounded> {
+  claim if succeeds {
+    every at, ingredient in dish.ingredients {
+      is_rounded_right(result.get(at), ingredient.amount, shares_of(dish, at), factor.value())
+    }
+  }
+
+  shares = shares_by_ingredient(dish)
+  var rounded = Map<Size, Rounded>()
+  for at, ingredient in dish.ingredients {
+    invariant every done, _ in rounded { done < at }
+
+    if round(ingredient.name, ingredient.amount, shares[at], factor) is some(amounts) {
+      rounded[at] = amounts
+    }
+  }
+
+  rounded
+}
+
+fn shares_by_ingredient(dish: Recipe) -> List<List<Fraction>> {
+  claim result.size == dish.ingredients.size
+  claim every at, own in result { own.map(share => share.value()) == shares_of(dish, at) }
+
+  inputs = dish.steps.flat_map(step => step.inputs)
+  var shares = List.filled(dish.ingredients.size, List<Fraction>())
+  for done, input in inputs {
+    invariant shares.size == dish.ingredients.size
+    invariant every at, own in shares {
+      own.map(share => share.value())
+        == inputs[..done].filter(each => each.source() == :ingredient(at)).map(each => each.share())
+    }
+
+    if input is :portion(portion) { shares[portion.ingredient].push(portion.share) }
+  }
+
+  shares
+}
+
+// Scales an amount, divides it and rounds it. Returns none unless it's metric, and none of its
+// parts is for the fine scale.
+pub fn round(name: Str, stated: Amount, shares: [Fraction], factor: Fraction) -> Rounded? {
+  proved require stated is not :measured(_)
+    or ratio.total(shares.map(share => share.value())).is_one()
+  claim if succeeds {
+    is_rounded_right(result, stated, shares.map(share => share.value()), factor.value())
+  }
+
+  :measured(all) = stated else return none
+  total = multiply(name, all, factor)
+  parts = shares.map(share => multiply(name, total, share))
+  spec exact = metric.quantity(all).times(factor.value())
+  prove every at, part in parts {
+    metric.quantity(part).equals(exact.times(shares[at].value()))
+      and is_due(part.unit, metric.quantity(part))
+        == is_due(all.unit, exact.times(shares[at].value()))
+  } by {
+    ratio.same_all(metric.quantity(total), exact, shares[at].value(), metric.quantity(part))
+    ratio.rounds_alike(metric.quantity(part), exact.times(shares[at].value()), 10)
+  }
+
+  if not parts.all(applies_to) { return none }
+  proof ratio.total_of_parts(
+    parts.map(part => metric.quantity(part)),
+    shares.map(share => share.value()),
+    metric.quantity(total),
+  )
+  rounded = Rounded {
+    total: to_nearest(total) else fail too_many_digits(name),
+    parts: parts_of(total, parts) else fail too_many_digits(name),
+  }
+
+  proof ratio.rounds_alike(metric.quantity(total), exact, whole_grams(rounded.total))
+  prove every at, part in rounded.parts {
+    exact.times(shares[at].value()).is_near(whole_grams(part))
+  } by {
+    ratio.rounds_alike(
+      metric.quantity(parts[at]),
+      exact.times(shares[at].value()),
+      whole_grams(part),
+    )
+  }
+
+  rounded
+}
+
+fn multiply(name: Str, all: Measure, multiple: Fraction) -> Measure {
+  claim if succeeds {
+    result.unit == all.unit
+      and metric.quantity(result).equals(metric.quantity(all).times(multiple.value()))
+  }
+
+  Measure { ..all, number: all.number.times(multiple) else fail too_many_digits(name) }
 }

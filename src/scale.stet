@@ -6,7 +6,7 @@ import ./fraction { Fraction }
 import ./metric
 import ./ratio { Ratio }
 import ./recipe { Heading, Ingredient, Portion, Recipe, taken_from }
-import ./rounding { is_whole, whole_grams }
+import ./rounding
 
 // The chef asks for a factor, or for how many the recipe should make.
 pub type Request = times(Fraction) | makes(Fraction)
@@ -42,7 +42,7 @@ pub fn check_rates(dish: Recipe, factor: Fraction) {
   }
 }
 
-fn too_many_digits(name: Str) -> Mistake {
+pub fn too_many_digits(name: Str) -> Mistake {
   Mistake { line: none, message: "an amount of '{name}' has too many digits to work out exactly" }
 }
 
@@ -109,138 +109,6 @@ fn scaled(exact: Amount, factor: Fraction, is_weighed: Bool) -> Amount? {
   }
 }
 
-// All of one ingredient's amounts, in whole grams or milliliters. A portion's is at its `place`.
-pub data Rounded { total: Measure, parts: List<Measure> }
-
-pub fn Rounded.amounts_of(self, portion: Portion) -> Amounts {
-  Amounts { part: :measured(@parts[portion.place]), total: :measured(@total) }
-}
-
-// Says that the total is the nearest gram, that each part is less than a gram from its exact share,
-// and that the parts add back to the total.
-spec fn Rounded.is_true_to(self, stated: Amount, shares: [Ratio], factor: Ratio) -> Bool {
-  :measured(all) = stated else return false
-  exact = metric.quantity(all).times(factor)
-  is_whole(@total, all.unit)
-    and exact.rounds_to(whole_grams(@total))
-    and @parts.sum(part => whole_grams(part)) == whole_grams(@total)
-    and @parts.size == shares.size
-    and every at, part in @parts {
-      is_whole(part, all.unit) and exact.times(shares[at]).is_near(whole_grams(part))
-    }
-}
-
-spec fn is_to_be_rounded(stated: Amount, shares: [Ratio], factor: Ratio) -> Bool {
-  stated is :measured(all) and every share in shares {
-    rounding.is_due(all.unit, metric.quantity(all).times(factor).times(share))
-  }
-}
-
-spec fn is_rounded_right(shown: Rounded?, stated: Amount, shares: [Ratio], factor: Ratio) -> Bool {
-  rounded = shown else return not is_to_be_rounded(stated, shares, factor)
-  is_to_be_rounded(stated, shares, factor) and rounded.is_true_to(stated, shares, factor)
-}
-
-spec fn shares_of(dish: Recipe, ingredient: Size) -> [Ratio] {
-  taken_from(dish.steps, :ingredient(ingredient)).map(input => input.share())
-}
-
-// Leaves out the ingredients that aren't rounded.
-pub fn round_ingredients(dish: Recipe, factor: Fraction) -> Map<Size, Rounded> {
-  claim if succeeds {
-    every at, ingredient in dish.ingredients {
-      is_rounded_right(result.get(at), ingredient.amount, shares_of(dish, at), factor.value())
-    }
-  }
-
-  shares = shares_by_ingredient(dish)
-  var rounded = Map<Size, Rounded>()
-  for at, ingredient in dish.ingredients {
-    invariant every done, _ in rounded { done < at }
-
-    if round(ingredient.name, ingredient.amount, shares[at], factor) is some(amounts) {
-      rounded[at] = amounts
-    }
-  }
-
-  rounded
-}
-
-fn shares_by_ingredient(dish: Recipe) -> List<List<Fraction>> {
-  claim result.size == dish.ingredients.size
-  claim every at, own in result { own.map(share => share.value()) == shares_of(dish, at) }
-
-  inputs = dish.steps.flat_map(step => step.inputs)
-  var shares = List.filled(dish.ingredients.size, List<Fraction>())
-  for done, input in inputs {
-    invariant shares.size == dish.ingredients.size
-    invariant every at, own in shares {
-      own.map(share => share.value())
-        == inputs[..done].filter(each => each.source() == :ingredient(at)).map(each => each.share())
-    }
-
-    if input is :portion(portion) { shares[portion.ingredient].push(portion.share) }
-  }
-
-  shares
-}
-
-// Scales an amount, divides it and rounds it. Returns none unless it's metric, and none of its
-// parts is for the fine scale.
-fn round(name: Str, stated: Amount, shares: [Fraction], factor: Fraction) -> Rounded? {
-  proved require stated is not :measured(_)
-    or ratio.total(shares.map(share => share.value())).is_one()
-  claim if succeeds {
-    is_rounded_right(result, stated, shares.map(share => share.value()), factor.value())
-  }
-
-  :measured(all) = stated else return none
-  total = multiply(name, all, factor)
-  parts = shares.map(share => multiply(name, total, share))
-  spec exact = metric.quantity(all).times(factor.value())
-  prove every at, part in parts {
-    metric.quantity(part).equals(exact.times(shares[at].value()))
-      and rounding.is_due(part.unit, metric.quantity(part))
-        == rounding.is_due(all.unit, exact.times(shares[at].value()))
-  } by {
-    ratio.same_all(metric.quantity(total), exact, shares[at].value(), metric.quantity(part))
-    ratio.rounds_alike(metric.quantity(part), exact.times(shares[at].value()), 10)
-  }
-
-  if not parts.all(rounding.applies_to) { return none }
-  proof ratio.total_of_parts(
-    parts.map(part => metric.quantity(part)),
-    shares.map(share => share.value()),
-    metric.quantity(total),
-  )
-  rounded = Rounded {
-    total: rounding.to_nearest(total) else fail too_many_digits(name),
-    parts: rounding.parts_of(total, parts) else fail too_many_digits(name),
-  }
-
-  proof ratio.rounds_alike(metric.quantity(total), exact, whole_grams(rounded.total))
-  prove every at, part in rounded.parts {
-    exact.times(shares[at].value()).is_near(whole_grams(part))
-  } by {
-    ratio.rounds_alike(
-      metric.quantity(parts[at]),
-      exact.times(shares[at].value()),
-      whole_grams(part),
-    )
-  }
-
-  rounded
-}
-
-fn multiply(name: Str, all: Measure, multiple: Fraction) -> Measure {
-  claim if succeeds {
-    result.unit == all.unit
-      and metric.quantity(result).equals(metric.quantity(all).times(multiple.value()))
-  }
-
-  Measure { ..all, number: all.number.times(multiple) else fail too_many_digits(name) }
-}
-
 pub fn note_of(ingredient: Ingredient, factor: Fraction) -> Text {
   may_mislead = not factor.is_one() and ingredient.note.chars.any(amount.is_numeral)
   if may_mislead { "{ingredient.note} [not scaled]" } else { ingredient.note }
@@ -257,7 +125,7 @@ pub fn heading_of(heading: Heading, factor: Fraction, rounds: Bool = false) -> H
 
 fn makes_of(makes: Str, factor: Fraction, rounds: Bool) -> Text {
   stated = amount.parse(makes)
-  if rounds and round("makes:", stated, [fraction.one], factor) is some(rounded) {
+  if rounds and rounding.round("makes:", stated, [fraction.one], factor) is some(rounded) {
     return rounded.total.text()
   }
 

@@ -4,7 +4,8 @@ import ./fraction { Fraction }
 import ./panels { Panel, Subject }
 import ./passage { Passage }
 import ./recipe { Draw, Portion, Recipe }
-import ./scale { Rounded }
+import ./rounding
+import ./scale
 
 // A shared panel is known by its place on the card, which gives it a letter and a color.
 pub type Role = ingredient | drawn_from(panel: Int) | step
@@ -36,7 +37,12 @@ pub fn describe(
 
   panel_of = Map.of(List.filled_by(panels.size, at => at), at => (panels[at].step, at))
   uses = describe_uses(recipe)
-  rounded = if rounds { scale.round_ingredients(recipe, factor) } else { Map<Size, Rounded>() }
+  rounded = if rounds {
+    rounding.round_ingredients(recipe, factor)
+  } else {
+    Map<Size, rounding.Rounded>()
+  }
+
   List.filled_by(panels.size, at => {
     panel = panels[at]
     var heading = Passage {}
@@ -57,7 +63,7 @@ fn describe_cells(
   panel: Panel,
   panel_of: Map<Size, Int>,
   factor: Fraction,
-  rounded: Map<Size, Rounded>,
+  rounded: Map<Size, rounding.Rounded>,
 ) -> List<Content> {
   claim if succeeds { describes(result, panel) }
 
@@ -95,7 +101,7 @@ fn describe_portion(
   recipe: Recipe,
   portion: Portion,
   factor: Fraction,
-  rounded: Map<Size, Rounded>,
+  rounded: Map<Size, rounding.Rounded>,
 ) -> Content {
   ingredient = recipe.ingredients[portion.ingredient]
   shown = rounded.get(portion.ingredient)?.amounts_of(portion)
