@@ -7,6 +7,7 @@ import ./grid { Grid }
 import ./panels { Panel, Span, Subject, cells_due, cells_for, gone_in }
 import ./passage { Passage, Word }
 import ./recipe { Heading, Input, Recipe, Step }
+import ./request
 import ./scale
 import ./strip { indent_of, leading, line_height, padding }
 import ./wording { Content, Role }
@@ -112,7 +113,7 @@ pub fn lay_out(
     factor.is_one() or dish.ingredients.all(each => each.rate is none)
   }
 
-  scale.check_rates(dish, factor)
+  request.check_rates(dish, factor)
   arranged = panels.arrange(dish.steps)
   wordings = wording.describe(dish, arranged, factor, rounds)
   heading = scale.heading_of(dish.heading, factor, rounds)

@@ -7,8 +7,8 @@ import unicode
 import ./card { Card }
 import ./draft { Mistake }
 import ./fraction { Fraction }
+import ./request { Request }
 import ./resolve
-import ./scale { Request }
 import ./svg
 
 // The bound keeps the layout's sums far inside an Int.
@@ -94,7 +94,7 @@ fn write_card(options: Options, text: Str, image: Str) {
 
 fn make_card(text: Str, width: Width, request: Request, rounds: Bool) -> Card {
   recipe = resolve.read_recipe(text)
-  factor = scale.factor_of(request, recipe.heading)
+  factor = request.factor(recipe.heading)
   card.lay_out(recipe, width, factor: factor, rounds: rounds) catch TooDeep {} {
     fail Mistake { line: none, message: "too many steps follow one another to draw them" }
   }

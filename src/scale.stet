@@ -10,40 +10,6 @@ import ./ratio { Ratio }
 import ./recipe { Heading, Ingredient, Portion, Recipe, taken_from }
 import ./rounding
 
-// The chef asks for a factor, or for how many the recipe should make.
-pub type Request = times(Fraction) | makes(Fraction)
-
-pub fn factor_of(request: Request, heading: Heading) -> Fraction {
-  match request {
-    :times(factor) => factor
-    :makes(wanted) => wanted.over(number_made(heading)) else fail too_many_digits("makes:")
-  }
-}
-
-fn number_made(heading: Heading) -> Fraction {
-  makes = heading.makes
-    else fail Mistake { line: none, message: "--makes needs a line 'makes:'; use --times instead" }
-  :measured(made) = amount.parse(makes) else fail Mistake {
-    line: none,
-    message: "--makes can't scale '{makes}', as that isn't one number and a unit; use --times instead",
-  }
-
-  made.number
-}
-
-pub fn check_rates(dish: Recipe, factor: Fraction) {
-  claim succeeds == (factor.is_one() or dish.ingredients.all(each => each.rate is none))
-
-  if factor.is_one() { return }
-  for ingredient in dish.ingredients {
-    rate = ingredient.rate else continue
-    fail Mistake {
-      line: rate.line,
-      message: "can't scale the rate '{rate.text}'; give the whole amount, or 'as needed, {rate.text}'",
-    }
-  }
-}
-
 pub fn too_many_digits(name: Str) -> Mistake {
   Mistake { line: none, message: "an amount of '{name}' has too many digits to work out exactly" }
 }

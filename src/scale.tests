@@ -65,17 +65,6 @@ test "only a note with a numeral is marked, and only on a scaled card" {
   expect noted(plain, Fraction(2, 1)) == plain
 }
 
-test "--makes divides by the number in 'makes:', whatever its unit" {
-  (makes, wanted, factor) = each(
-    ("24 portions", 60, Fraction(5, 2)),
-    ("24", 10, Fraction(5, 12)),
-    ("24/2", 5, Fraction(5, 12)),
-    ("1.5 l", 6, Fraction(4, 1)),
-    ("2½ fl oz", 5, Fraction(2, 1)),
-  )
-  expect factor_of(:makes(Fraction(wanted, 1)), making(makes)) == factor
-}
-
 test "a factor of one gives the same card as no option" with scenarios {
   with_tool(() => {
     recipe = tea_for("3/2 l").replace("5 g", "1500 g, 3 cups")
