@@ -1,8 +1,8 @@
 // Lays out the whole card, as boxes and lines of text. Every size is in pixels.
 part proofs/card
 
+import ./adjustment { Adjustment }
 import ./columns { Budget, Table }
-import ./fraction { Fraction }
 import ./grid { Grid }
 import ./panels { Panel, Span, Subject, cells_due, cells_for, gone_in }
 import ./passage { Passage, Word }
@@ -85,14 +85,13 @@ spec fn blocks_for(blocks: [Block], subject: Subject) -> Int {
 }
 
 // The card is wider than `wanted_width` only if its words can't fit otherwise. The strip of
-// amounts and each panel's columns get a search, and each search gets the `allowance`. `factor`
-// and `rounds` only change what the boxes say, and not which there are or how they merge.
+// amounts and each panel's columns get a search, and each search gets the `allowance`. The
+// `adjustment` only changes what the boxes say, and not which there are or how they merge.
 pub fn lay_out(
   dish: Recipe,
   wanted_width: Int,
   allowance: Budget = Budget {},
-  factor: Fraction = fraction.one,
-  rounds: Bool = false,
+  adjustment: Adjustment = Adjustment {},
 ) -> Card {
   // The rows that are level with a step's box are just what has gone into it, and each is wholly
   // beside it, on its left.
@@ -110,13 +109,13 @@ pub fn lay_out(
 
   // A recipe with a rate never gets a scaled card.
   claim if succeeds {
-    factor.is_one() or dish.ingredients.all(each => each.rate is none)
+    adjustment.factor.is_one() or dish.ingredients.all(each => each.rate is none)
   }
 
-  request.check_rates(dish, factor)
+  request.check_rates(dish, adjustment.factor)
   arranged = panels.arrange(dish.steps)
-  wordings = wording.describe(dish, arranged, factor, rounds)
-  heading = scale.heading_of(dish.heading, factor, rounds)
+  wordings = wording.describe(dish, arranged, adjustment)
+  heading = scale.heading_of(dish.heading, adjustment)
   title = title_of(heading)
   notes = notes_of(heading)
 

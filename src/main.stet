@@ -4,6 +4,7 @@ import file_details
 import io
 import system
 import unicode
+import ./adjustment { Adjustment }
 import ./card { Card }
 import ./draft { Mistake }
 import ./fraction { Fraction }
@@ -94,8 +95,8 @@ fn write_card(options: Options, text: Str, image: Str) {
 
 fn make_card(text: Str, width: Width, request: Request, rounds: Bool) -> Card {
   recipe = resolve.read_recipe(text)
-  factor = request.factor(recipe.heading)
-  card.lay_out(recipe, width, factor: factor, rounds: rounds) catch TooDeep {} {
+  adjustment = Adjustment { factor: request.factor(recipe.heading), rounds }
+  card.lay_out(recipe, width, adjustment: adjustment) catch TooDeep {} {
     fail Mistake { line: none, message: "too many steps follow one another to draw them" }
   }
 }

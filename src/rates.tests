@@ -1,5 +1,6 @@
 // Tests that a rate, such as 18 g/kg, is found and is never scaled.
 import server/scenarios { run_command }
+import ./adjustment { Adjustment }
 import ./card
 import ./command { card_texts, refusal, with_tool }
 import ./draft { Mistake }
@@ -36,13 +37,9 @@ test "the first rate is refused on a scaled card, and shown on any other" with s
 
 // Gives the refusal, or none if there's a card.
 fn mistake_in(recipe: Str, factor: Fraction, rounds: Bool = false) -> Mistake? {
-  _ = card.lay_out(
-    resolve.read_recipe(recipe),
-    800,
-    factor: factor,
-    rounds: rounds,
-  ) catch Mistake(mistake) {
-    return mistake
+  adjustment = Adjustment { factor, rounds }
+  _ = card.lay_out(resolve.read_recipe(recipe), 800, adjustment: adjustment) catch Mistake(e) {
+    return e
   }
 
   none

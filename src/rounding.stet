@@ -168,10 +168,6 @@ fn weighed(grams: i128, unit: Str) -> Measure? {
 // All of one ingredient's amounts, in whole grams or milliliters. A portion's is at its `place`.
 pub data Rounded { total: Measure, parts: List<Measure> }
 
-pub fn Rounded.amounts_of(self, portion: recipe.Portion) -> scale.Amounts {
-  scale.Amounts { part: :measured(@parts[portion.place]), total: :measured(@total) }
-}
-
 // Says that the total is the nearest gram, that each part is less than a gram from its exact share,
 // and that the parts add back to the total.
 spec fn Rounded.is_true_to(self, stated: Amount, shares: [Ratio], factor: Ratio) -> Bool {

@@ -2,13 +2,13 @@
 // leaves it unscaled.
 part proofs/scale
 
+import ./adjustment { Adjustment }
 import ./amount { Amount, Measure }
 import ./draft { Mistake }
 import ./fraction { Fraction }
 import ./metric
 import ./ratio { Ratio }
 import ./recipe { Heading, Ingredient, Portion, Recipe, taken_from }
-import ./rounding
 
 pub fn too_many_digits(name: Str) -> Mistake {
   Mistake { line: none, message: "an amount of '{name}' has too many digits to work out exactly" }
@@ -66,7 +66,7 @@ fn exact_amounts(stated: Amount, portion: Portion, factor: Fraction) -> Amounts?
 }
 
 // `is_weighed` says that a metric amount goes into the unit that suits its size.
-fn scaled(exact: Amount, factor: Fraction, is_weighed: Bool) -> Amount? {
+pub fn scaled(exact: Amount, factor: Fraction, is_weighed: Bool) -> Amount? {
   claim if result is some(shown) { is_scaled(shown, exact, factor.value()) }
 
   product = try exact.times(factor)
@@ -82,26 +82,18 @@ pub fn note_of(ingredient: Ingredient, factor: Fraction) -> Text {
   if may_mislead { "{ingredient.note} [not scaled]" } else { ingredient.note }
 }
 
-pub fn heading_of(heading: Heading, factor: Fraction, rounds: Bool = false) -> Heading {
+pub fn heading_of(heading: Heading, adjustment: Adjustment) -> Heading {
   var shown = heading
-  if heading.makes is some(makes) { shown.makes = makes_of(makes, factor, rounds) }
-  if factor.is_one() { return shown }
-  note = "Scaled × {factor.mixed_text()}. Numbers in notes and steps are not scaled."
+  if heading.makes is some(makes) { shown.makes = makes_of(makes, adjustment) }
+  if adjustment.factor.is_one() { return shown }
+  note = "Scaled × {adjustment.factor.mixed_text()}. Numbers in notes and steps are not scaled."
   shown.notes.insert(0, note)
   shown
 }
 
-fn makes_of(makes: Str, factor: Fraction, rounds: Bool) -> Text {
+fn makes_of(makes: Str, adjustment: Adjustment) -> Text {
   stated = amount.parse(makes)
-  if rounds and rounding.round("makes:", stated, [fraction.one], factor) is some(rounded) {
-    return rounded.total.text()
-  }
-
-  if factor.is_one() {
-    is_metric = stated is :measured(measure) and metric.is_unit(measure.unit)
-    return if is_metric { makes.trim_suffix(".") } else { makes }
-  }
-
-  made = scaled(stated, factor, is_weighed: true) else fail too_many_digits("makes:")
-  made.text()
+  if adjustment.apply_to_makes(stated) is some(made) { return made.text() }
+  is_metric = stated is :measured(measure) and metric.is_unit(measure.unit)
+  if is_metric { makes.trim_suffix(".") } else { makes }
 }

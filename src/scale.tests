@@ -16,21 +16,20 @@ test "'makes:' is scaled like an ingredient's amount" {
     ("24 portions, small", Fraction(1, 2), "½ of 24 portions, small"),
     ("as needed", Fraction(3, 1), "as needed"),
   )
-  expect heading_of(making(makes), factor).makes == shown
+  expect heading_of(making(makes), Adjustment { factor }).makes == shown
 }
 
 test "an unscaled 'makes:' is as it's written, but for a metric unit's dot" {
   metric_amount = each("3/2 l", "1500g", "0.50 kg")
-  expect heading_of(making("{metric_amount}."), fraction.one).makes == metric_amount
+  expect heading_of(making("{metric_amount}."), Adjustment {}).makes == metric_amount
   other = each("3 tbsp.", "3 g..", "2-3 kg.", "about 2 l.", "24.")
-  expect heading_of(making(other), fraction.one).makes == other
+  expect heading_of(making(other), Adjustment {}).makes == other
 }
 
 test "'makes:' is refused if it has too many digits once it's scaled" {
-  expect heading_of(making("9223372036854775807"), Fraction(2, 1)) fails Mistake {
-    message: "an amount of 'makes:' has too many digits to work out exactly",
-    ..,
-  }
+  expect heading_of(making("9223372036854775807"), Adjustment {
+    factor: Fraction(2, 1),
+  }) fails Mistake { message: "an amount of 'makes:' has too many digits to work out exactly", .. }
 }
 
 test "a metric 'makes:' is rounded from 10 g or 10 ml up, and any other is as it was" {
@@ -43,11 +42,11 @@ test "a metric 'makes:' is rounded from 10 g or 10 ml up, and any other is as it
     ("25/2 cup", fraction.one, "25/2 cup"),
     ("62.5 g each", fraction.one, "62.5 g each"),
   )
-  expect heading_of(making(makes), factor, rounds: true).makes == shown
+  expect heading_of(making(makes), Adjustment { factor, rounds: true }).makes == shown
 }
 
 test "a note that gives the factor comes before the chef's own" {
-  expect heading_of(making(none), Fraction(5, 12)) == Heading {
+  expect heading_of(making(none), Adjustment { factor: Fraction(5, 12) }) == Heading {
     title: "Test",
     makes: none,
     notes: ["Scaled × 5/12. Numbers in notes and steps are not scaled.", "Heat to 190 °C."],

@@ -1,5 +1,6 @@
 // These tests read the rules back from the finished image, by where its boxes and its text are.
 import random
+import ./adjustment { Adjustment }
 import ./card { Area, lay_out }
 import ./fraction { Fraction }
 import ./random_recipes { Factor, Model, Use, mixed_number, random_recipe, signs }
@@ -12,7 +13,8 @@ type Small = Int where 1 <= it <= 12
 
 fn image_of(model: Model, width: Int, factor: Factor = Factor {}, rounds: Bool = false) -> Text {
   dish = resolve.read_recipe(model.text)
-  draw(lay_out(dish, width, factor: Fraction(factor.top, factor.bottom), rounds: rounds))
+  adjustment = Adjustment { factor: Fraction(factor.top, factor.bottom), rounds }
+  draw(lay_out(dish, width, adjustment: adjustment))
 }
 
 fn step_box(boxes: [Drawn], step: Int) -> Drawn {
@@ -224,7 +226,8 @@ test "the rounded parts on the card add back, each within a gram" (extra: u8, we
     steps,
     "dish = s0 + s1 + s2 + s3 + s4: stack",
   ]))
-  rows = boxes_in(draw(lay_out(dish, 800, rounds: true))).filter(box => box.words[0] == "flour")
+  image = draw(lay_out(dish, 800, adjustment: Adjustment { rounds: true }))
+  rows = boxes_in(image).filter(box => box.words[0] == "flour")
   grams = rows.map(row => row.amount.trim_suffix(" g").to_int() else panic("it isn't whole"))
   expect grams.sum() == total
   for at, weight in weights { expect (grams[at] * all - total * weight).abs() < all }
@@ -366,7 +369,7 @@ test "no line ends inside a mixed number, in any box" {
     for space in [" ", "\u{a0}", "\t\u{2009}"] {
       text = blanks.replace(blank, "about {written.replace(" ", space)} or so")
       for (width, factor) in [(1, Fraction(29, 12)), (800, fraction.one)] {
-        image = draw(lay_out(resolve.read_recipe(text), width, factor: factor))
+        image = draw(lay_out(resolve.read_recipe(text), width, adjustment: Adjustment { factor }))
         boxes = image.cut_text("</title>").1 else panic("it has a title")
 
         // A comma that ends an ingredient's amount isn't shown with it.

@@ -1,10 +1,9 @@
 // Decides what each panel's heading and cells say.
+import ./adjustment { Adjustment, RowAmounts }
 import ./amount { Amount }
-import ./fraction { Fraction }
 import ./panels { Panel, Subject }
 import ./passage { Passage }
 import ./recipe { Draw, Portion, Recipe }
-import ./rounding
 import ./scale
 
 // A shared panel is known by its place on the card, which gives it a letter and a color.
@@ -28,8 +27,7 @@ pub spec fn describes(cells: [Content], panel: Panel) -> Bool {
 pub fn describe(
   recipe: Recipe,
   panels: [Panel],
-  factor: Fraction = fraction.one,
-  rounds: Bool = false,
+  adjustment: Adjustment = Adjustment {},
 ) -> List<Wording> {
   claim if succeeds {
     result.size == panels.size and every at, panel in panels { describes(result[at].cells, panel) }
@@ -37,12 +35,7 @@ pub fn describe(
 
   panel_of = Map.of(List.filled_by(panels.size, at => at), at => (panels[at].step, at))
   uses = describe_uses(recipe)
-  rounded = if rounds {
-    rounding.round_ingredients(recipe, factor)
-  } else {
-    Map<Size, rounding.Rounded>()
-  }
-
+  amounts = RowAmounts(recipe, adjustment)
   List.filled_by(panels.size, at => {
     panel = panels[at]
     var heading = Passage {}
@@ -54,7 +47,7 @@ pub fn describe(
       heading.add(:strong, recipe.steps[panel.step].name)
     }
 
-    Wording { heading, cells: describe_cells(recipe, panel, panel_of, factor, rounded) }
+    Wording { heading, cells: describe_cells(recipe, panel, panel_of, amounts) }
   })
 }
 
@@ -62,13 +55,12 @@ fn describe_cells(
   recipe: Recipe,
   panel: Panel,
   panel_of: Map<Size, Int>,
-  factor: Fraction,
-  rounded: Map<Size, rounding.Rounded>,
+  amounts: RowAmounts,
 ) -> List<Content> {
   claim if succeeds { describes(result, panel) }
 
   rows = panel.rows.map(row => match row {
-    :portion(portion) => describe_portion(recipe, portion, factor, rounded)
+    :portion(portion) => describe_portion(recipe, portion, amounts)
     :draw(draw) => describe_draw(recipe, draw, panel_of[draw.step])
   })
 
@@ -97,16 +89,10 @@ fn describe_uses(recipe: Recipe) -> List<List<Text>> {
   uses
 }
 
-fn describe_portion(
-  recipe: Recipe,
-  portion: Portion,
-  factor: Fraction,
-  rounded: Map<Size, rounding.Rounded>,
-) -> Content {
+fn describe_portion(recipe: Recipe, portion: Portion, amounts: RowAmounts) -> Content {
   ingredient = recipe.ingredients[portion.ingredient]
-  shown = rounded.get(portion.ingredient)?.amounts_of(portion)
-    else scale.amounts_of(ingredient, portion, factor)
-  note = scale.note_of(ingredient, factor)
+  shown = amounts.for_portion(ingredient, portion)
+  note = scale.note_of(ingredient, amounts.factor)
   Content {
     subject: proof_only(:row(:portion(portion))),
     role: :ingredient,

@@ -1,15 +1,20 @@
 import ./panels as arranging
 import ./resolve
 import ./samples { recipe_text }
+import ./fraction
 
 fn plain_text(words: Passage) -> Text {
   words.words.map(word => word.text).join(" ").replace("\u{a0}", " ")
 }
 
 // Lists each panel's heading, and then its cells.
-fn said(text: Str, factor: Fraction = fraction.one, rounds: Bool = false) -> List<List<Text>> {
+fn said(
+  text: Str,
+  factor: fraction.Fraction = fraction.one,
+  rounds: Bool = false,
+) -> List<List<Text>> {
   dish = resolve.read_recipe(text)
-  describe(dish, arranging.arrange(dish.steps), factor, rounds).map(panel => {
+  describe(dish, arranging.arrange(dish.steps), Adjustment { factor, rounds }).map(panel => {
     cells = panel.cells.map(cell => "{plain_text(cell.amount)}|{plain_text(cell.words)}")
     [plain_text(panel.heading)] + cells
   })
@@ -167,7 +172,7 @@ const gratin = """
   """
 
 test "amounts and totals are scaled, and batches, notes and actions aren't" {
-  expect said(gratin, Fraction(5, 2)) == [
+  expect said(gratin, fraction.Fraction(5, 2)) == [
     [
       "[A] sauce — make once: ¾ for step 2, ¼ for step 3",
       "312.5 g|butter (of 1.25 kg, cold)",
@@ -203,7 +208,7 @@ test "nothing is rounded when a recipe is scaled down" {
       puree = riced + 600 g butter + cream + yolks: beat smooth
       finished = puree + rest of butter: mount
       """,
-    Fraction(5, 12),
+    fraction.Fraction(5, 12),
   )[0][1..6]
     == [
       "2083⅓ g|potatoes, peeled",
@@ -230,7 +235,7 @@ test "an amount in words, or none, goes behind its share times the factor" {
       layers = base + custard + 1/3 of sponge: layer
       trifle = layers + rest of sponge: crumble on top
       """,
-    Fraction(3, 1),
+    fraction.Fraction(3, 1),
   )[0][1..8]
     == [
       "1½ × 9 inch round|sponge",
@@ -245,9 +250,9 @@ test "an amount in words, or none, goes behind its share times the factor" {
 
 test "a part's note comes with the scaled total" {
   (stated, factor, row) = each(
-    ("1 cup, 200 g", Fraction(3, 1), "1½ cups|oil (of 3 cups, 200 g [not scaled])"),
-    ("a jug, warm", Fraction(2, 1), "a jug|oil (of 2 × a jug, warm)"),
-    ("a jug, warm", Fraction(1, 2), "¼ of a jug|oil (of ½ of a jug, warm)"),
+    ("1 cup, 200 g", fraction.Fraction(3, 1), "1½ cups|oil (of 3 cups, 200 g [not scaled])"),
+    ("a jug, warm", fraction.Fraction(2, 1), "a jug|oil (of 2 × a jug, warm)"),
+    ("a jug, warm", fraction.Fraction(1, 2), "¼ of a jug|oil (of ½ of a jug, warm)"),
   )
   text = recipe_text("oil: {stated}", ["a = 1/2 of oil: x", "b = a + rest of oil: x"])
   expect said(text, factor)[0][1..3] == [row, row]
