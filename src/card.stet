@@ -8,7 +8,6 @@ import ./panels { Panel, Span, Subject, cells_due, cells_for, gone_in }
 import ./passage { Passage, Word }
 import ./recipe { Heading, Input, Recipe, Step }
 import ./request
-import ./scale
 import ./strip { indent_of, leading, line_height, padding }
 import ./wording { Content, Role }
 
@@ -115,7 +114,7 @@ pub fn lay_out(
   request.check_rates(dish, adjustment.factor)
   arranged = panels.arrange(dish.steps)
   wordings = wording.describe(dish, arranged, adjustment)
-  heading = scale.heading_of(dish.heading, adjustment)
+  heading = wording.heading_of(dish.heading, adjustment)
   title = title_of(heading)
   notes = notes_of(heading)
 

@@ -1,14 +1,12 @@
-// Works out what a card shows when its recipe is scaled, and perhaps rounded. A factor of one
-// leaves it unscaled.
+// Multiplies amounts by a factor, exactly. A factor of one leaves them unscaled.
 part proofs/scale
 
-import ./adjustment { Adjustment }
 import ./amount { Amount, Measure }
 import ./draft { Mistake }
 import ./fraction { Fraction }
 import ./metric
 import ./ratio { Ratio }
-import ./recipe { Heading, Ingredient, Portion, Recipe, taken_from }
+import ./recipe { Ingredient, Portion, Recipe, taken_from }
 
 pub fn too_many_digits(name: Str) -> Mistake {
   Mistake { line: none, message: "an amount of '{name}' has too many digits to work out exactly" }
@@ -75,25 +73,4 @@ pub fn scaled(exact: Amount, factor: Fraction, is_weighed: Bool) -> Amount? {
   } else {
     product
   }
-}
-
-pub fn note_of(ingredient: Ingredient, factor: Fraction) -> Text {
-  may_mislead = not factor.is_one() and ingredient.note.chars.any(amount.is_numeral)
-  if may_mislead { "{ingredient.note} [not scaled]" } else { ingredient.note }
-}
-
-pub fn heading_of(heading: Heading, adjustment: Adjustment) -> Heading {
-  var shown = heading
-  if heading.makes is some(makes) { shown.makes = makes_of(makes, adjustment) }
-  if adjustment.factor.is_one() { return shown }
-  note = "Scaled × {adjustment.factor.mixed_text()}. Numbers in notes and steps are not scaled."
-  shown.notes.insert(0, note)
-  shown
-}
-
-fn makes_of(makes: Str, adjustment: Adjustment) -> Text {
-  stated = amount.parse(makes)
-  if adjustment.apply_to_makes(stated) is some(made) { return made.text() }
-  is_metric = stated is :measured(measure) and metric.is_unit(measure.unit)
-  if is_metric { makes.trim_suffix(".") } else { makes }
 }

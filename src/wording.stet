@@ -1,10 +1,11 @@
-// Decides what each panel's heading and cells say.
+// Decides what the card's heading says, and each panel's heading and cells.
 import ./adjustment { Adjustment, RowAmounts }
 import ./amount { Amount }
+import ./fraction { Fraction }
+import ./metric
 import ./panels { Panel, Subject }
 import ./passage { Passage }
-import ./recipe { Draw, Portion, Recipe }
-import ./scale
+import ./recipe { Draw, Heading, Ingredient, Portion, Recipe }
 
 // A shared panel is known by its place on the card, which gives it a letter and a color.
 pub type Role = ingredient | drawn_from(panel: Int) | step
@@ -18,6 +19,22 @@ pub data Content {
 
 // `cells` has the rows and then the steps, as a Grid does. A card's only panel has no heading.
 pub data Wording { heading: Passage, cells: List<Content> }
+
+pub fn heading_of(heading: Heading, adjustment: Adjustment) -> Heading {
+  var shown = heading
+  if heading.makes is some(makes) { shown.makes = makes_of(makes, adjustment) }
+  if adjustment.factor.is_one() { return shown }
+  note = "Scaled × {adjustment.factor.mixed_text()}. Numbers in notes and steps are not scaled."
+  shown.notes.insert(0, note)
+  shown
+}
+
+fn makes_of(makes: Str, adjustment: Adjustment) -> Text {
+  stated = amount.parse(makes)
+  if adjustment.apply_to_makes(stated) is some(made) { return made.text() }
+  is_metric = stated is :measured(measure) and metric.is_unit(measure.unit)
+  if is_metric { makes.trim_suffix(".") } else { makes }
+}
 
 pub spec fn describes(cells: [Content], panel: Panel) -> Bool {
   cells.size == panel.rows.size + panel.spans.size
@@ -92,7 +109,7 @@ fn describe_uses(recipe: Recipe) -> List<List<Text>> {
 fn describe_portion(recipe: Recipe, portion: Portion, amounts: RowAmounts) -> Content {
   ingredient = recipe.ingredients[portion.ingredient]
   shown = amounts.for_portion(ingredient, portion)
-  note = scale.note_of(ingredient, amounts.factor)
+  note = note_of(ingredient, amounts.factor)
   Content {
     subject: proof_only(:row(:portion(portion))),
     role: :ingredient,
@@ -103,6 +120,11 @@ fn describe_portion(recipe: Recipe, portion: Portion, amounts: RowAmounts) -> Co
       name_part(ingredient.name, shown.total, note)
     },
   }
+}
+
+fn note_of(ingredient: Ingredient, factor: Fraction) -> Text {
+  may_mislead = not factor.is_one() and ingredient.note.chars.any(amount.is_numeral)
+  if may_mislead { "{ingredient.note} [not scaled]" } else { ingredient.note }
 }
 
 fn name_whole(name: Str, note: Str) -> Passage {

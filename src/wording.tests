@@ -1,18 +1,14 @@
+import ./draft { Mistake }
 import ./panels as arranging
 import ./resolve
 import ./samples { recipe_text }
-import ./fraction
 
 fn plain_text(words: Passage) -> Text {
   words.words.map(word => word.text).join(" ").replace("\u{a0}", " ")
 }
 
 // Lists each panel's heading, and then its cells.
-fn said(
-  text: Str,
-  factor: fraction.Fraction = fraction.one,
-  rounds: Bool = false,
-) -> List<List<Text>> {
+fn said(text: Str, factor: Fraction = fraction.one, rounds: Bool = false) -> List<List<Text>> {
   dish = resolve.read_recipe(text)
   describe(dish, arranging.arrange(dish.steps), Adjustment { factor, rounds }).map(panel => {
     cells = panel.cells.map(cell => "{plain_text(cell.amount)}|{plain_text(cell.words)}")
@@ -172,7 +168,7 @@ const gratin = """
   """
 
 test "amounts and totals are scaled, and batches, notes and actions aren't" {
-  expect said(gratin, fraction.Fraction(5, 2)) == [
+  expect said(gratin, Fraction(5, 2)) == [
     [
       "[A] sauce — make once: ¾ for step 2, ¼ for step 3",
       "312.5 g|butter (of 1.25 kg, cold)",
@@ -208,7 +204,7 @@ test "nothing is rounded when a recipe is scaled down" {
       puree = riced + 600 g butter + cream + yolks: beat smooth
       finished = puree + rest of butter: mount
       """,
-    fraction.Fraction(5, 12),
+    Fraction(5, 12),
   )[0][1..6]
     == [
       "2083⅓ g|potatoes, peeled",
@@ -235,7 +231,7 @@ test "an amount in words, or none, goes behind its share times the factor" {
       layers = base + custard + 1/3 of sponge: layer
       trifle = layers + rest of sponge: crumble on top
       """,
-    fraction.Fraction(3, 1),
+    Fraction(3, 1),
   )[0][1..8]
     == [
       "1½ × 9 inch round|sponge",
@@ -250,9 +246,9 @@ test "an amount in words, or none, goes behind its share times the factor" {
 
 test "a part's note comes with the scaled total" {
   (stated, factor, row) = each(
-    ("1 cup, 200 g", fraction.Fraction(3, 1), "1½ cups|oil (of 3 cups, 200 g [not scaled])"),
-    ("a jug, warm", fraction.Fraction(2, 1), "a jug|oil (of 2 × a jug, warm)"),
-    ("a jug, warm", fraction.Fraction(1, 2), "¼ of a jug|oil (of ½ of a jug, warm)"),
+    ("1 cup, 200 g", Fraction(3, 1), "1½ cups|oil (of 3 cups, 200 g [not scaled])"),
+    ("a jug, warm", Fraction(2, 1), "a jug|oil (of 2 × a jug, warm)"),
+    ("a jug, warm", Fraction(1, 2), "¼ of a jug|oil (of ½ of a jug, warm)"),
   )
   text = recipe_text("oil: {stated}", ["a = 1/2 of oil: x", "b = a + rest of oil: x"])
   expect said(text, factor)[0][1..3] == [row, row]
@@ -277,4 +273,66 @@ test "the letters don't run out" {
 test "a time or a temperature stays on one line" {
   expect with_units_attached("bake 40 min, at 190 °C in 2 tins").trim()
     == "bake 40\u{a0}min, at 190\u{a0}°C in 2 tins"
+}
+
+fn making(makes: Text?) -> Heading { Heading { title: "Test", makes, notes: ["Heat to 190 °C."] } }
+
+test "'makes:' is scaled like an ingredient's amount" {
+  (makes, factor, shown) = each(
+    ("24 portions", Fraction(5, 2), "60 portions"),
+    ("24", Fraction(5, 12), "10"),
+    ("24/2", Fraction(5, 12), "5"),
+    ("1 sheet", Fraction(5, 2), "2½ sheets"),
+    ("0.5 cup", Fraction(5, 1), "2.5 cups"),
+    ("750 mL", Fraction(3, 1), "2.25 l"),
+    ("2 large bowls", Fraction(3, 1), "3 × 2 large bowls"),
+    ("24 portions, small", Fraction(1, 2), "½ of 24 portions, small"),
+    ("as needed", Fraction(3, 1), "as needed"),
+  )
+  expect heading_of(making(makes), Adjustment { factor }).makes == shown
+}
+
+test "an unscaled 'makes:' is as it's written, but for a metric unit's dot" {
+  metric_amount = each("3/2 l", "1500g", "0.50 kg")
+  expect heading_of(making("{metric_amount}."), Adjustment {}).makes == metric_amount
+  other = each("3 tbsp.", "3 g..", "2-3 kg.", "about 2 l.", "24.")
+  expect heading_of(making(other), Adjustment {}).makes == other
+}
+
+test "'makes:' is refused if it has too many digits once it's scaled" {
+  expect heading_of(making("9223372036854775807"), Adjustment {
+    factor: Fraction(2, 1),
+  }) fails Mistake { message: "an amount of 'makes:' has too many digits to work out exactly", .. }
+}
+
+test "a metric 'makes:' is rounded from 10 g or 10 ml up, and any other is as it was" {
+  (makes, factor, shown) = each(
+    ("999.5 g", fraction.one, "1 kg"),
+    ("3/4 l", fraction.one, "750 ml"),
+    ("5.25 mL", Fraction(2, 1), "11 mL"),
+    ("0.00960 kg", fraction.one, "0.00960 kg"),
+    ("29 g", Fraction(1, 3), "9⅔ g"),
+    ("25/2 cup", fraction.one, "25/2 cup"),
+    ("62.5 g each", fraction.one, "62.5 g each"),
+  )
+  expect heading_of(making(makes), Adjustment { factor, rounds: true }).makes == shown
+}
+
+test "a note that gives the factor comes before the chef's own" {
+  expect heading_of(making(none), Adjustment { factor: Fraction(5, 12) }) == Heading {
+    title: "Test",
+    makes: none,
+    notes: ["Scaled × 5/12. Numbers in notes and steps are not scaled.", "Heat to 190 °C."],
+  }
+}
+
+fn noted(note: Text, factor: Fraction) -> Text {
+  note_of(Ingredient { name: "00 flour", amount: amount.parse("1 kg"), note }, factor)
+}
+
+test "only a note with a numeral is marked, and only on a scaled card" {
+  note = each("200 g", "in ½ cm dice", "⅕ of a bag", "２ bags", "٢")
+  expect noted(note, Fraction(2, 1)) == "{note} [not scaled]" and noted(note, fraction.one) == note
+  plain = each("", "cold", "plus one yolk")
+  expect noted(plain, Fraction(2, 1)) == plain
 }
