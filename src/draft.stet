@@ -1,13 +1,13 @@
 // Reads the lines of a recipe file. The names in its steps aren't looked up yet.
 import unicode
-import ./amount
+import ./amount { Amount }
 import ./fraction
-import ./recipe { Heading, HoldBack, Ingredient, Rate }
+import ./recipe { Heading, HoldBack, Rate }
 
 // Something for the chef to mend. It has no line if it's about the whole file.
 pub data Mistake { line: Int?, message: Text }
 
-pub data ListedIngredient { line: Int, ingredient: Ingredient }
+pub data ListedIngredient { line: Int, name: Text, amount: Amount, note: Text, rate: Rate? = none }
 
 pub data ListedStep {
   line: Int,
@@ -121,8 +121,13 @@ fn Draft.add_ingredient(edit self, line: Int, content: Str) {
   check_name(line, name)
   (quantity, note) = amount_and_note(details)
   rate: Rate? = if amount.is_rate(quantity) { Rate { line, text: quantity } } else { none }
-  ingredient = Ingredient { name, amount: amount.parse_listed(quantity), note, rate }
-  @ingredients.push(ListedIngredient { line, ingredient })
+  @ingredients.push(ListedIngredient {
+    line,
+    name,
+    amount: amount.parse_listed(quantity),
+    note,
+    rate,
+  })
 }
 
 fn Draft.add_step(edit self, line: Int, content: Str) {

@@ -22,9 +22,14 @@ test "reads every kind of line" {
     """)
   expect draft.heading
     == Heading { title: "Garlic butter", makes: "1 log", notes: ["Keeps 5 days: date it."] }
-  expect draft.ingredients.map(listed => listed.ingredient) == [
-    Ingredient { name: "butter", amount: amount.parse("250 g"), note: "soft, unsalted" },
-    Ingredient { name: "salt", amount: :unstated, note: "" },
+  expect draft.ingredients == [
+    ListedIngredient {
+      line: 7,
+      name: "butter",
+      amount: amount.parse("250 g"),
+      note: "soft, unsalted",
+    },
+    ListedIngredient { line: 8, name: "salt", amount: :unstated, note: "" },
   ]
   expect draft.steps == [
     ListedStep {

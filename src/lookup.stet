@@ -29,9 +29,7 @@ pub fn find_requests(listed: Draft) -> Requests {
   }
 
   var names = Names(), sources = List<List<Source>>(), takers = Map<Source, List<Taker>>()
-  for at, each in listed.ingredients {
-    add_name(edit names, each.line, each.ingredient.name, :ingredient(at))
-  }
+  for at, each in listed.ingredients { add_name(edit names, each.line, each.name, :ingredient(at)) }
 
   for at, step in listed.steps {
     invariant sources.size == at and names.are_before(at)

@@ -25,7 +25,7 @@ pub fn divide_all(listed: Draft, takers: Map<Source, List<Taker>>) -> Map<Source
 
   claim if succeeds {
     every at, each in listed.ingredients {
-      result.get(:ingredient(at)) is some(own) and adds_back(own, each.ingredient.amount)
+      result.get(:ingredient(at)) is some(own) and adds_back(own, each.amount)
     }
   }
 
@@ -37,10 +37,8 @@ pub fn divide_all(listed: Draft, takers: Map<Source, List<Taker>>) -> Map<Source
 
   var parts = Map<Source, List<Input>>()
   for at, ingredient in listed.ingredients {
-    own = takers.get(:ingredient(at)) else fail Mistake {
-      line: ingredient.line,
-      message: "no step uses '{ingredient.ingredient.name}'",
-    }
+    own = takers.get(:ingredient(at))
+      else fail Mistake { line: ingredient.line, message: "no step uses '{ingredient.name}'" }
 
     parts[:ingredient(at)] = divide_ingredient(at, ingredient, own)
   }
@@ -80,10 +78,10 @@ fn divide_ingredient(at: Size, listed: ListedIngredient, takers: [Taker]) -> Lis
     every input in result { input.source() == :ingredient(at) }
   }
 
-  claim if succeeds and takers.size > 0 { adds_back(result, listed.ingredient.amount) }
+  claim if succeeds and takers.size > 0 { adds_back(result, listed.amount) }
 
-  name = listed.ingredient.name
-  total = listed.ingredient.amount
+  name = listed.name
+  total = listed.amount
   if total is :open(_) | :unstated {
     if takers.first_where(taker => taker.ask is not :all) is some(taker) {
       fail Mistake {
@@ -104,17 +102,12 @@ fn divide_ingredient(at: Size, listed: ListedIngredient, takers: [Taker]) -> Lis
       place,
       share: fraction.one,
       amount: total,
-      has_mixed_units: false,
     }))
   }
 
   asked = takers.map(taker => share_of_ingredient(name, total, taker))
-  has_decimal = takers.any(taker => taker.ask is :measured(wanted) and wanted.is_decimal)
-  whole = if has_decimal { total.in_decimals() } else { total }
-  has_mixed_units = total is :measured(stated)
-    and takers.any(taker => taker.ask is :measured(wanted) and not stated.has_unit(wanted.unit))
   shares = divide(listed.line, name, total, asked)
-  portions = portion_out(at, whole, shares, has_mixed_units) else fail too_fine(listed.line, name)
+  portions = portion_out(at, total, shares) else fail too_fine(listed.line, name)
   prove adds_back(portions, total)
   prove every index, taker in takers { is_as_asked(portions[index], taker.ask) } by {
     if taker.ask is :measured(wanted) and total is :measured(all) and asked[index] is some(share) {
@@ -138,12 +131,7 @@ fn divide_ingredient(at: Size, listed: ListedIngredient, takers: [Taker]) -> Lis
 }
 
 // Returns none if a part needs more than 64 bits.
-fn portion_out(
-  ingredient: Size,
-  whole: Amount,
-  shares: [Fraction],
-  has_mixed_units: Bool,
-) -> List<Input>? {
+fn portion_out(ingredient: Size, whole: Amount, shares: [Fraction]) -> List<Input>? {
   proved require whole is not :unstated and ratio.total(shares.map(share => share.value())).is_one()
   claim if result is some(portions) { adds_back(portions, whole) }
   claim if result is some(portions) {
@@ -162,7 +150,7 @@ fn portion_out(
     }
 
     part = try whole.times(share)
-    portions.push(:portion(Portion { ingredient, place, share, amount: part, has_mixed_units }))
+    portions.push(:portion(Portion { ingredient, place, share, amount: part }))
   }
 
   prove portions.map(input => input.share()) == shares.map(share => share.value())

@@ -2,8 +2,7 @@
 import server/scenarios
 import ./amount
 import ./command { card_texts, with_tool }
-import ./draft { parse }
-import ./recipe { Ingredient }
+import ./draft { ListedIngredient, parse }
 import ./samples { recipe_text }
 
 const cream_sauce = """
@@ -42,8 +41,8 @@ test "a comma or a dot doesn't spoil a metric unit" with scenarios {
 
 test "a decimal comma doesn't begin a note" {
   draft = parse(recipe_text("beef: 1,5 kg", ["x = beef: sear"]))
-  expect draft.ingredients[0].ingredient
-    == Ingredient { name: "beef", amount: :worded("1,5 kg"), note: "" }
+  expect draft.ingredients[0]
+    == ListedIngredient { line: 3, name: "beef", amount: :worded("1,5 kg"), note: "" }
 }
 
 test "an amount ends at its first comma that has no digit straight after it" {
@@ -56,7 +55,7 @@ test "an amount ends at its first comma that has no digit straight after it" {
       ("{stated},{next}", "")
     }
 
-    expect draft.ingredients[0].ingredient
-      == Ingredient { name: "beef", amount: amount.parse(quantity), note }
+    expect draft.ingredients[0]
+      == ListedIngredient { line: 3, name: "beef", amount: amount.parse(quantity), note }
   }
 }

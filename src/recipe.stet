@@ -5,7 +5,13 @@ import ./ratio { Ratio, total }
 
 pub data Heading { title: Text, makes: Text?, notes: List<Text> }
 
-pub data Ingredient { name: Text, amount: Amount, note: Text, rate: Rate? = none }
+pub data Ingredient { name: Text, amount: Amount, note: Text, rate: Rate?, notation: Notation }
+
+// How the steps write the amounts that they take of an ingredient, which its rows then follow.
+pub data Notation {
+  has_decimal: Bool = false,      // Some step takes a decimal amount.
+  has_mixed_units: Bool = false,  // Some step takes an amount in a unit other than the listed one.
+}
 
 // An amount such as "18 g/kg", as the chef wrote it. It may be divided, but not scaled.
 pub data Rate { line: Int, text: Text }
@@ -14,15 +20,8 @@ pub data Rate { line: Int, text: Text }
 pub data HoldBack { share: Fraction, purpose: Text }
 
 // What one step takes of an ingredient. Each taker of an open amount has a `share` of one. `amount`
-// is in the listed unit, and `has_mixed_units` says that some step asks for it in another.
-// `place` counts the earlier steps that take the same ingredient.
-pub data Portion {
-  ingredient: Size,
-  place: Size,
-  share: Fraction,
-  amount: Amount,
-  has_mixed_units: Bool,
-}
+// is in the listed unit, and `place` counts the earlier steps that take the same ingredient.
+pub data Portion { ingredient: Size, place: Size, share: Fraction, amount: Amount }
 
 // What one step takes of an earlier step's result. `share` is a share of the whole batch.
 pub data Draw { step: Size, share: Fraction, is_held: Bool }

@@ -1,15 +1,35 @@
 // Turns a draft into a recipe, by handing each step the parts that were worked out for it.
-import ./draft { ListedStep }
-import ./lookup { times_named }
+import ./draft { ListedIngredient, ListedStep }
+import ./lookup { Taker, times_named }
 import ./portioning { are_by_source }
-import ./recipe { Input, Recipe, Source, Step, taken_from }
+import ./recipe { Ingredient, Input, Notation, Recipe, Source, Step, taken_from }
 
 pub fn read_recipe(text: Str) -> Recipe {
   listed = draft.parse(text)
   requests = lookup.find_requests(listed)
   parts = portioning.divide_all(listed, requests.takers)
   steps = hand_out(listed.steps, requests.sources, parts)
-  Recipe(listed.heading, listed.ingredients.map(each => each.ingredient), steps)
+  ingredients = List.filled_by(
+    listed.ingredients.size,
+    at => ingredient_of(listed.ingredients[at], requests.takers[:ingredient(at)]),
+  )
+  Recipe(listed.heading, ingredients, steps)
+}
+
+fn ingredient_of(listed: ListedIngredient, takers: [Taker]) -> Ingredient {
+  notation = Notation {
+    has_decimal: takers.any(taker => taker.ask is :measured(wanted) and wanted.is_decimal),
+    has_mixed_units: listed.amount is :measured(stated)
+      and takers.any(taker => taker.ask is :measured(wanted) and not stated.has_unit(wanted.unit)),
+  }
+
+  Ingredient {
+    name: listed.name,
+    amount: listed.amount,
+    note: listed.note,
+    rate: listed.rate,
+    notation,
+  }
 }
 
 // Gives each step the next part of every source that it names.

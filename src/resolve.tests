@@ -1,6 +1,6 @@
+import ./fraction
 import ./random_recipes { random_recipe }
 import ./samples { outcome, recipe_text }
-import ./fraction
 
 test "divides an ingredient by shares, amounts and the rest" {
   expect outcome("oil: 1 1/2 cups", [
@@ -192,13 +192,6 @@ test "refuses shares that are too fine to work out, wherever that turns up" {
   )
   expect outcome("oil: {stated}", ["a = {first}: x", "b = a + {second}: x"])
     == "{line}: the parts of 'oil' have too many digits to work out exactly"
-}
-
-test "a decimal counts if it's a count, a whole number or all that there is" {
-  expect outcome("eggs: 4", ["a = 1.5 {each("", "of ")}eggs: x", "b = a + rest of eggs: x"])
-    == "1.5; 1 a + 2.5"
-  expect outcome("oil: 1½ l", ["a = 1.0 l oil: x", "b = a + rest of oil: x"]) == "1 l; 1 a + 0.5 l"
-  expect outcome("oil: 1½ l", ["a = 1.5 l oil: x"]) == "1.5 l"
 }
 
 test "a refusal gives the total and what's left in the form of the ingredient's line" {

@@ -6,7 +6,7 @@ import ./draft { Mistake }
 import ./fraction { Fraction }
 import ./metric
 import ./ratio { Ratio }
-import ./recipe { Ingredient, Portion, Recipe, taken_from }
+import ./recipe { Ingredient, Notation, Portion, Recipe, taken_from }
 
 pub fn too_many_digits(name: Str) -> Mistake {
   Mistake { line: none, message: "an amount of '{name}' has too many digits to work out exactly" }
@@ -37,17 +37,24 @@ pub fn amounts_of(ingredient: Ingredient, portion: Portion, factor: Fraction) ->
     result.are_scaled(ingredient.amount, portion, factor.value())
   }
 
-  exact_amounts(ingredient.amount, portion, factor) else fail too_many_digits(ingredient.name)
+  exact_amounts(ingredient.amount, ingredient.notation, portion, factor)
+    else fail too_many_digits(ingredient.name)
 }
 
-fn exact_amounts(stated: Amount, portion: Portion, factor: Fraction) -> Amounts? {
+fn exact_amounts(
+  stated: Amount,
+  notation: Notation,
+  portion: Portion,
+  factor: Fraction,
+) -> Amounts? {
   claim if result is some(amounts) { amounts.are_scaled(stated, portion, factor.value()) }
 
-  is_weighed = not factor.is_one() or portion.has_mixed_units
+  is_weighed = not factor.is_one() or notation.has_mixed_units
 
   // An amount in words has one prefix, for its share and the factor together.
   part = if stated is :measured(_) {
-    try scaled(portion.amount, factor, is_weighed)
+    exact = try scaled(portion.amount, factor, is_weighed)
+    if notation.has_decimal { exact.in_decimals() } else { exact }
   } else {
     multiple = try portion.share.times(factor)
     prefixed = try stated.times(multiple)

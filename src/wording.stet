@@ -109,7 +109,7 @@ fn describe_uses(recipe: Recipe) -> List<List<Text>> {
 fn describe_portion(recipe: Recipe, portion: Portion, amounts: RowAmounts) -> Content {
   ingredient = recipe.ingredients[portion.ingredient]
   shown = amounts.for_portion(ingredient, portion)
-  note = note_of(ingredient, amounts.factor)
+  note = note_of(ingredient.note, amounts.factor)
   Content {
     subject: proof_only(:row(:portion(portion))),
     role: :ingredient,
@@ -122,9 +122,9 @@ fn describe_portion(recipe: Recipe, portion: Portion, amounts: RowAmounts) -> Co
   }
 }
 
-fn note_of(ingredient: Ingredient, factor: Fraction) -> Text {
-  may_mislead = not factor.is_one() and ingredient.note.chars.any(amount.is_numeral)
-  if may_mislead { "{ingredient.note} [not scaled]" } else { ingredient.note }
+fn note_of(note: Str, factor: Fraction) -> Text {
+  may_mislead = not factor.is_one() and note.chars.any(amount.is_numeral)
+  if may_mislead { "{note} [not scaled]" } else { note }
 }
 
 fn name_whole(name: Str, note: Str) -> Passage {

@@ -96,6 +96,14 @@ test "one decimal amount, wherever it's written, makes every part a decimal" {
   expect said(text)[0][1..4] == order.map(at => "{parts[at]} cup|oil (of {shown} cups)")
 }
 
+test "a decimal counts if it's a count, a whole number or all that there is" {
+  eggs = recipe_text("eggs: 4", ["a = 1.5 {each("", "of ")}eggs: x", "b = a + rest of eggs: x"])
+  expect said(eggs)[0][1..3] == ["1.5|eggs (of 4)", "2.5|eggs (of 4)"]
+  oil = recipe_text("oil: 1½ l", ["a = 1.0 l oil: x", "b = a + rest of oil: x"])
+  expect said(oil)[0][1..3] == ["1 l|oil (of 1½ l)", "0.5 l|oil (of 1½ l)"]
+  expect said(recipe_text("oil: 1½ l", ["a = 1.5 l oil: x"]))[0][1] == "1.5 l|oil"
+}
+
 test "only an ingredient that a step takes in another unit follows the metric rule" {
   expect said("""
     recipe: Puff pastry
@@ -326,13 +334,10 @@ test "a note that gives the factor comes before the chef's own" {
   }
 }
 
-fn noted(note: Text, factor: Fraction) -> Text {
-  note_of(Ingredient { name: "00 flour", amount: amount.parse("1 kg"), note }, factor)
-}
-
 test "only a note with a numeral is marked, and only on a scaled card" {
   note = each("200 g", "in ½ cm dice", "⅕ of a bag", "２ bags", "٢")
-  expect noted(note, Fraction(2, 1)) == "{note} [not scaled]" and noted(note, fraction.one) == note
+  expect note_of(note, Fraction(2, 1)) == "{note} [not scaled]"
+    and note_of(note, fraction.one) == note
   plain = each("", "cold", "plus one yolk")
-  expect noted(plain, Fraction(2, 1)) == plain
+  expect note_of(plain, Fraction(2, 1)) == plain
 }
