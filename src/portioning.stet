@@ -1,11 +1,13 @@
 // Works out the parts of each ingredient and preparation, and checks that they use it up exactly.
+part proofs/portioning
+
 import ./amount { Amount, Measure }
 import ./division
 import ./draft { Draft, ListedIngredient, ListedStep, Mistake }
 import ./fraction { Fraction }
 import ./lookup { Taker }
 import ./metric
-import ./ratio
+import ./ratio { Ratio }
 import ./recipe { Draw, Input, Portion, Source, adds_back, make_one_batch }
 import ./usage { Ask }
 
@@ -83,20 +85,7 @@ fn divide_ingredient(at: Size, listed: ListedIngredient, takers: [Taker]) -> Lis
   name = listed.name
   total = listed.amount
   if total is :open(_) | :unstated {
-    if takers.first_where(taker => taker.ask is not :all) is some(taker) {
-      fail Mistake {
-        line: taker.line,
-        message: "'{name}' has no amount to divide; use just its name",
-      }
-    }
-
-    if total is :unstated and takers.size > 1 {
-      fail Mistake {
-        line: listed.line,
-        message: "each step would get all of '{name}'; put its amount, or 'as needed', after a colon",
-      }
-    }
-
+    check_taken_whole(listed, takers)
     return List.filled_by(takers.size, place => Input.portion(Portion {
       ingredient: at,
       place,
@@ -111,23 +100,35 @@ fn divide_ingredient(at: Size, listed: ListedIngredient, takers: [Taker]) -> Lis
   prove adds_back(portions, total)
   prove every index, taker in takers { is_as_asked(portions[index], taker.ask) } by {
     if taker.ask is :measured(wanted) and total is :measured(all) and asked[index] is some(share) {
-      ratio.in_any_unit(
-        all.number.value(),
+      a_share_gives_the_amount(
+        all,
+        wanted,
+        share.value(),
         portions[index].share(),
         portions[index].number(),
-        metric.size_of(all.unit),
-      )
-      ratio.same_share_of(
-        metric.quantity(all),
-        share.value(),
-        metric.quantity(wanted),
-        portions[index].share(),
-        portions[index].number().times(metric.size_of(all.unit)),
       )
     }
   }
 
   portions
+}
+
+// An ingredient with no total can't be divided, so each of its takers gets all of it.
+fn check_taken_whole(listed: ListedIngredient, takers: [Taker]) {
+  name = listed.name
+  if takers.first_where(taker => taker.ask is not :all) is some(taker) {
+    fail Mistake {
+      line: taker.line,
+      message: "'{name}' has no amount to divide; use just its name",
+    }
+  }
+
+  if listed.amount is :unstated and takers.size > 1 {
+    fail Mistake {
+      line: listed.line,
+      message: "each step would get all of '{name}'; put its amount, or 'as needed', after a colon",
+    }
+  }
 }
 
 // Returns none if a part needs more than 64 bits.
@@ -217,6 +218,10 @@ fn share_of_ingredient(name: Str, total: Amount, taker: Taker) -> Fraction? {
   }
 }
 
+// A preparation has no stated amount. Like an amount in words, it's only divided by shares, so a
+// refusal can word it in the same way, as in "no step uses the last ⅓ of the batch".
+const whole_batch = Amount.worded("the batch")
+
 fn divide_preparation(at: Size, step: ListedStep, takers: [Taker]) -> List<Input> {
   claim if succeeds { result.size == takers.size }
   claim if succeeds {
@@ -237,7 +242,7 @@ fn divide_preparation(at: Size, step: ListedStep, takers: [Taker]) -> List<Input
 
   // A held part that no step takes is set aside, so the others can't have it.
   if holders.is_empty() and step.hold_back is some(held) { asked.push(held.share) }
-  shares = divide(step.line, step.name, :worded("the batch"), asked)
+  shares = divide(step.line, step.name, whole_batch, asked)
   draws = List.filled_by(takers.size, taker => Input.draw(Draw {
     step: at,
     share: shares[taker],

@@ -1,4 +1,5 @@
-import ./fraction
+import ./draft { Mistake }
+import ./fraction { Fraction }
 import ./random_recipes { random_recipe }
 import ./samples { outcome, recipe_text }
 
@@ -58,10 +59,10 @@ test "however a quantity is listed, one step may take all of it, and two may not
   )
   (name, _) = line.cut(':')
   expect read_recipe(recipe_text(line, ["a = {name}: x"])).ingredients[0].name == name
-  expect read_recipe(recipe_text(line, [
-    "a = {name}: x",
-    "b = a + {name}: x",
-  ])) fails draft.Mistake { line: some(3), .. }
+  expect read_recipe(recipe_text(line, ["a = {name}: x", "b = a + {name}: x"])) fails Mistake {
+    line: some(3),
+    ..,
+  }
 }
 
 test "only 'to taste' or 'as needed' in the amount's place lets several steps have all of it" {
@@ -260,7 +261,7 @@ test "a name with any sign in it is read whole, or else refused" {
   expect recipe.steps.map(each => (each.name, each.action)) == [(step, "shake")]
 }
 
-fn shares_in(text: Str) -> List<(Source, fraction.Fraction)> {
+fn shares_in(text: Str) -> List<(Source, Fraction)> {
   read_recipe(text).steps.flat_map(step => step.inputs).map(input => match input {
     :portion(portion) => (Source.ingredient(portion.ingredient), portion.share)
     :draw(draw) => (Source.step(draw.step), draw.share)
