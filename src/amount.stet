@@ -74,7 +74,7 @@ fn allows_sums(unit: Str) -> Bool {
 // Reads one number and its unit, if it has one.
 pub fn parse_measure(text: Str) -> Measure? {
   (number, unit) = unicode.split_prefix_where(text, c => not unicode.is_letter(c))
-  if not is_unit(unit) { return none }
+  if not could_be_unit(unit) { return none }
   Measure {
     number: try fraction.parse(number.trim()),
     unit: without_metric_dot(unit),
@@ -83,7 +83,7 @@ pub fn parse_measure(text: Str) -> Measure? {
 }
 
 fn without_metric_dot(unit: Str) -> Str {
-  if unit.strip_suffix(".") is some(bare) and metric.is_unit(bare) { bare } else { unit }
+  if unit.strip_suffix(".") is some(bare) and metric.is_metric(bare) { bare } else { unit }
 }
 
 const joining_words: List<Text> = ["and", "or", "to", "plus"]
@@ -92,7 +92,7 @@ const non_letters = ascii_set_where(c => c is not 'a'..='z' | 'A'..='Z')
 
 // A unit has at most two words, and no sign of a second amount. Otherwise half of "1 lb 4 oz" would
 // be "½ lb 4 oz", and half of "1 or two" would be "½ or two".
-fn is_unit(text: Str) -> Bool {
+fn could_be_unit(text: Str) -> Bool {
   text.words().count() <= 2
     and not text.chars.any(is_numeral)
     and text.find_in(joining_signs) is none

@@ -26,7 +26,7 @@ pub spec fn is_volume(unit: Str) -> Bool {
   unit == "ml" or unit == "mL" or unit == "l" or unit == "L"
 }
 
-pub spec fn convert(first: Str, second: Str) -> Bool {
+pub spec fn are_convertible(first: Str, second: Str) -> Bool {
   (is_weight(first) and is_weight(second)) or (is_volume(first) and is_volume(second))
 }
 
@@ -39,15 +39,15 @@ pub spec fn quantity(measure: Measure) -> Ratio {
   measure.number.value().times(size_of(measure.unit))
 }
 
-pub fn is_unit(spelling: Str) -> Bool { unit_of(spelling) is not none }
+pub fn is_metric(spelling: Str) -> Bool { unit_of(spelling) is not none }
 
 // Says how many grams or milliliters make one of a unit. Returns none unless it's metric.
 pub fn unit_size(unit: Str) -> Positive? { unit_of(unit)?.size }
 
 // Says how many of `to` make one of `from`. Returns none unless both are weights or both are
 // volumes.
-pub fn rate(from: Str, to: Str) -> Fraction? {
-  claim (result is not none) == convert(from, to)
+pub fn conversion_factor(from: Str, to: Str) -> Fraction? {
+  claim (result is not none) == are_convertible(from, to)
   claim if result is some(found) { size_of(to).times(found.value()).equals(size_of(from)) }
 
   (given, wanted) = (try unit_of(from), try unit_of(to))
@@ -58,7 +58,7 @@ pub fn rate(from: Str, to: Str) -> Fraction? {
 // the exact answer needs more than 64 bits.
 pub fn as_weighed(measure: Measure) -> Measure? {
   claim if result is some(shown) {
-    (shown.unit == measure.unit or convert(shown.unit, measure.unit))
+    (shown.unit == measure.unit or are_convertible(shown.unit, measure.unit))
       and quantity(shown).equals(quantity(measure))
   }
 

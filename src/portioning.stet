@@ -61,7 +61,7 @@ spec fn is_as_asked(input: Input, ask: Ask) -> Bool {
     :measured(wanted) => input is :portion(portion)
       and portion.amount is :measured(part)
       and ((part.has_unit(wanted.unit) and amount.are_one_unit(part.unit, wanted.unit))
-        or metric.convert(part.unit, wanted.unit))
+        or metric.are_convertible(part.unit, wanted.unit))
       and metric.quantity(part).equals(metric.quantity(wanted))
       // A weight is never taken for a volume, nor either of them for anything else.
       and metric.is_weight(part.unit) == metric.is_weight(wanted.unit)
@@ -172,7 +172,7 @@ fn portion_out(ingredient: Size, whole: Amount, shares: [Fraction]) -> List<Inpu
 fn share_of_ingredient(name: Str, total: Amount, taker: Taker) -> Fraction? {
   claim if succeeds and taker.ask is :measured(wanted) {
     total is :measured(all)
-      and (all.has_unit(wanted.unit) or metric.convert(all.unit, wanted.unit))
+      and (all.has_unit(wanted.unit) or metric.are_convertible(all.unit, wanted.unit))
       and result is some(share)
       and metric.quantity(wanted).equals(metric.quantity(all).times(share.value()))
   }
@@ -193,21 +193,21 @@ fn share_of_ingredient(name: Str, total: Amount, taker: Taker) -> Fraction? {
         message: "{refusal}, as that isn't one number and a unit; take a share, as in '1/2 of {name}'",
       }
 
-      rate = if all.has_unit(wanted.unit) {
+      conversion = if all.has_unit(wanted.unit) {
         fraction.one
       } else {
-        metric.rate(wanted.unit, all.unit) else fail Mistake {
+        metric.conversion_factor(wanted.unit, all.unit) else fail Mistake {
           line,
           message: "{refusal}; use the same unit, or a share, as in '1/2 of {name}'",
         }
       }
 
-      converted = wanted.number.times(rate) else fail too_fine(line, name)
+      converted = wanted.number.times(conversion) else fail too_fine(line, name)
       share = converted.over(all.number) else fail too_fine(line, name)
       spec size = metric.size_of(all.unit)
       proof ratio.times_in_turn(
         wanted.number.value(),
-        rate.value(),
+        conversion.value(),
         converted.value(),
         size,
         metric.size_of(wanted.unit),

@@ -21,7 +21,7 @@ fn Grams.of(measure: Measure) -> Grams {
 }
 
 fn grams_in(unit: Str) -> Positive {
-  claim metric.convert(unit, unit) and result == metric.size_of(unit).top
+  claim metric.are_convertible(unit, unit) and result == metric.size_of(unit).top
 
   metric.unit_size(unit) else panic("only metric units are rounded")
 }
@@ -58,14 +58,14 @@ spec fn whole_grams(shown: Measure) -> Int {
 
 // Says that `shown` is a whole number of grams, in a unit that converts to the listed one.
 spec fn is_whole(shown: Measure, listed: Str) -> Bool {
-  metric.convert(shown.unit, listed)
+  metric.are_convertible(shown.unit, listed)
     and metric.quantity(shown).equals(Ratio { top: whole_grams(shown), bottom: 1 })
 }
 
 fn applies_to(exact: Measure) -> Bool {
   claim result == is_due(exact.unit, metric.quantity(exact))
 
-  metric.unit_size(exact.unit) is not none and Grams.of(exact).floor() >= least_rounded
+  metric.is_metric(exact.unit) and Grams.of(exact).floor() >= least_rounded
 }
 
 // Returns none if the answer needs more than 64 bits.

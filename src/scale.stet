@@ -19,7 +19,7 @@ pub data Amounts { part: Amount, total: Amount }
 spec fn is_scaled(shown: Amount, exact: Amount, multiple: Ratio) -> Bool {
   :measured(all) = exact else return shown.is_multiple_of(exact, multiple)
   shown is :measured(measure)
-    and (measure.unit == all.unit or metric.convert(measure.unit, all.unit))
+    and (measure.unit == all.unit or metric.are_convertible(measure.unit, all.unit))
     and metric.quantity(measure).equals(metric.quantity(all).times(multiple))
 }
 

@@ -32,7 +32,7 @@ pub fn heading_of(heading: Heading, adjustment: Adjustment) -> Heading {
 fn makes_of(makes: Str, adjustment: Adjustment) -> Text {
   stated = amount.parse(makes)
   if adjustment.apply_to_makes(stated) is some(made) { return made.text() }
-  is_metric = stated is :measured(measure) and metric.is_unit(measure.unit)
+  is_metric = stated is :measured(measure) and metric.is_metric(measure.unit)
   if is_metric { makes.trim_suffix(".") } else { makes }
 }
 
