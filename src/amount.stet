@@ -1,4 +1,4 @@
-// How much of an ingredient there is, and how a part or a multiple of it is written.
+// How much of an ingredient there is: how it's read, and how a part or a multiple of it is written.
 import unicode
 import ./fraction { Fraction }
 import ./metric
@@ -50,15 +50,48 @@ pub fn parse(text: Str) -> Amount {
   if allows_sums(measure.unit) { :measured(measure) } else { :worded(text) }
 }
 
-// Reads an ingredient's amount. Only there may a fraction be a grade, as in 80/20 beef.
-pub fn parse_listed(text: Str) -> Amount {
-  if is_grade(text) { :worded(text) } else { parse(text) }
+// What follows an ingredient's name. `rate` has the amount as it's written, if that's a rate.
+pub data Listing { amount: Amount, note: Text, rate: Text? = none }
+
+// Only an ingredient's amount can be a grade, as in 80/20 beef, or a rate.
+pub fn parse_listed(details: Str) -> Listing {
+  (text, note) = amount_and_note(details)
+  Listing {
+    amount: if is_grade(text) { :worded(text) } else { parse(text) },
+    note,
+    rate: if is_rate(text) { text } else { none },
+  }
+}
+
+// A comma before a digit doesn't count, so that "1,5 kg" isn't read as 1 with the note "5 kg".
+fn amount_and_note(details: Str) -> (Str, Str) {
+  for at, byte in details.bytes {
+    if byte != ',' { continue }
+    after = details[at + 1..]
+    if after.chars.first() is some(next) and unicode.is_digit(next) { continue }
+    return (details[..at].trim(), after.trim())
+  }
+
+  (details, "")
 }
 
 fn is_grade(text: Str) -> Bool {
   (top, some(bottom)) = text.cut('/') else return false
   top.parse_digits(10) is some(number) and number >= 10 and bottom.parse_digits(10) is not none
 }
+
+// Says whether an amount is so much for each of something else, as in "18 g/kg" or "2 per head".
+fn is_rate(text: Str) -> Bool {
+  chars = text.char_list()
+  for at in 1..chars.size - 1 {
+    if chars[at] == '/' and is_in_word(chars[at - 1]) and is_in_word(chars[at + 1]) { return true }
+  }
+
+  unicode.split_where(text, c => not is_in_word(c)).any(word => word.equals_no_case_ascii("per"))
+}
+
+// An accent or a vowel sign counts as part of its letter.
+fn is_in_word(c: Char) -> Bool { unicode.category(c).label[0] is 'L' | 'M' }
 
 const fluid_words: List<Text> = ["fl", "fl.", "fluid"]
 
@@ -100,19 +133,6 @@ fn could_be_unit(text: Str) -> Bool {
 }
 
 pub fn is_numeral(c: Char) -> Bool { unicode.category(c).label.starts_with("N") }
-
-// Says whether an amount is so much for each of something else, as in "18 g/kg" or "2 per head".
-pub fn is_rate(text: Str) -> Bool {
-  chars = text.char_list()
-  for at in 1..chars.size - 1 {
-    if chars[at] == '/' and is_in_word(chars[at - 1]) and is_in_word(chars[at + 1]) { return true }
-  }
-
-  unicode.split_where(text, c => not is_in_word(c)).any(word => word.equals_no_case_ascii("per"))
-}
-
-// An accent or a vowel sign counts as part of its letter.
-fn is_in_word(c: Char) -> Bool { unicode.category(c).label[0] is 'L' | 'M' }
 
 fn forms_of(unit: Str) -> (Text, Text)? {
   lower = unit.lower_ascii()

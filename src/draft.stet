@@ -103,29 +103,17 @@ fn check_colons(line: Int, content: Str) {
   }
 }
 
-// A comma before a digit doesn't count, so that "1,5 kg" isn't read as 1 with the note "5 kg".
-fn amount_and_note(details: Str) -> (Str, Str) {
-  for at, byte in details.bytes {
-    if byte != ',' { continue }
-    after = details[at + 1..]
-    if after.chars.first() is some(next) and unicode.is_digit(next) { continue }
-    return (details[..at].trim(), after.trim())
-  }
-
-  (details, "")
-}
-
 fn Draft.add_ingredient(edit self, line: Int, content: Str) {
   check_colons(line, content)
   (name, details) = halves(content, ":")
   check_name(line, name)
-  (quantity, note) = amount_and_note(details)
-  rate: Rate? = if amount.is_rate(quantity) { Rate { line, text: quantity } } else { none }
+  listing = amount.parse_listed(details)
+  rate = listing.rate.map(text => Rate { line, text })
   @ingredients.push(ListedIngredient {
     line,
     name,
-    amount: amount.parse_listed(quantity),
-    note,
+    amount: listing.amount,
+    note: listing.note,
     rate,
   })
 }
