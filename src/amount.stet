@@ -106,17 +106,21 @@ fn allows_sums(unit: Str) -> Bool {
 
 // Reads one number and its unit, if it has one.
 pub fn parse_measure(text: Str) -> Measure? {
-  (number, unit) = unicode.split_prefix_where(text, c => not unicode.is_letter(c))
+  (number, unit) = number_and_unit(without_metric_dot(text))
   if not could_be_unit(unit) { return none }
-  Measure {
-    number: try fraction.parse(number.trim()),
-    unit: without_metric_dot(unit),
-    is_decimal: number.has('.'),
-  }
+  Measure { number: try fraction.parse(number), unit, is_decimal: number.has('.') }
 }
 
-fn without_metric_dot(unit: Str) -> Str {
-  if unit.strip_suffix(".") is some(bare) and metric.is_metric(bare) { bare } else { unit }
+// Drops the dot after one number and a metric unit, as in "750 ml.". Any other text keeps its dot.
+pub fn without_metric_dot(text: Str) -> Str {
+  bare = text.strip_suffix(".") else return text
+  (number, unit) = number_and_unit(bare)
+  if metric.is_metric(unit) and fraction.parse(number) is not none { bare } else { text }
+}
+
+fn number_and_unit(text: Str) -> (Str, Str) {
+  (number, unit) = unicode.split_prefix_where(text, c => not unicode.is_letter(c))
+  (number.trim(), unit)
 }
 
 const joining_words: List<Text> = ["and", "or", "to", "plus"]

@@ -73,7 +73,7 @@ fn Draft.add_heading(edit self, line: Int, content: Str) {
       message: "there's nothing after '{key}:'",
     }
     "recipe" if @heading.title.is_empty() => @heading.title = value
-    "makes" if @heading.makes is none => @heading.makes = value
+    "makes" if @heading.makes is none => @heading.makes = amount.without_metric_dot(value)
     "recipe" | "makes" => fail Mistake { line, message: "there's already a line '{key}:'" }
     "note" => @heading.notes.push(value)
     else => fail Mistake {

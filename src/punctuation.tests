@@ -1,9 +1,11 @@
 // Tests how the commas and dots in an amount are read.
 import server/scenarios
+import ./adjustment { Adjustment }
 import ./amount
 import ./command { card_texts, with_tool }
 import ./draft { ListedIngredient, parse }
-import ./samples { recipe_text }
+import ./samples { recipe_text, tea_for }
+import ./wording
 
 const cream_sauce = """
   recipe: Cream sauce
@@ -58,4 +60,15 @@ test "an amount ends at its first comma that has no digit straight after it" {
     expect draft.ingredients[0]
       == ListedIngredient { line: 3, name: "beef", amount: amount.parse(quantity), note }
   }
+}
+
+fn shown_makes(makes: Str) -> Text? {
+  wording.heading_of(parse(tea_for(makes)).heading, Adjustment {}).makes
+}
+
+test "an unscaled 'makes:' is as it's written, but for a metric unit's dot" {
+  metric_amount = each("3/2 l", "1500g", "0.50 kg")
+  expect shown_makes("{metric_amount}.") == metric_amount
+  other = each("3 tbsp.", "3 g..", "2-3 kg.", "about 2 l.", "24.")
+  expect shown_makes(other) == other
 }

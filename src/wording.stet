@@ -2,7 +2,6 @@
 import ./adjustment { Adjustment, RowAmounts }
 import ./amount { Amount }
 import ./fraction { Fraction }
-import ./metric
 import ./panels { Panel, Subject }
 import ./passage { Passage }
 import ./recipe { Draw, Heading, Ingredient, Portion, Recipe }
@@ -22,18 +21,14 @@ pub data Wording { heading: Passage, cells: List<Content> }
 
 pub fn heading_of(heading: Heading, adjustment: Adjustment) -> Heading {
   var shown = heading
-  if heading.makes is some(makes) { shown.makes = makes_of(makes, adjustment) }
+  if heading.makes is some(makes) and adjustment.apply_to_makes(amount.parse(makes)) is some(made) {
+    shown.makes = made.text()
+  }
+
   if adjustment.factor.is_one() { return shown }
   note = "Scaled × {adjustment.factor.mixed_text()}. Numbers in notes and steps are not scaled."
   shown.notes.insert(0, note)
   shown
-}
-
-fn makes_of(makes: Str, adjustment: Adjustment) -> Text {
-  stated = amount.parse(makes)
-  if adjustment.apply_to_makes(stated) is some(made) { return made.text() }
-  is_metric = stated is :measured(measure) and metric.is_metric(measure.unit)
-  if is_metric { makes.trim_suffix(".") } else { makes }
 }
 
 pub spec fn describes(cells: [Content], panel: Panel) -> Bool {

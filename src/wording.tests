@@ -300,13 +300,6 @@ test "'makes:' is scaled like an ingredient's amount" {
   expect heading_of(making(makes), Adjustment { factor }).makes == shown
 }
 
-test "an unscaled 'makes:' is as it's written, but for a metric unit's dot" {
-  metric_amount = each("3/2 l", "1500g", "0.50 kg")
-  expect heading_of(making("{metric_amount}."), Adjustment {}).makes == metric_amount
-  other = each("3 tbsp.", "3 g..", "2-3 kg.", "about 2 l.", "24.")
-  expect heading_of(making(other), Adjustment {}).makes == other
-}
-
 test "'makes:' is refused if it has too many digits once it's scaled" {
   expect heading_of(making("9223372036854775807"), Adjustment {
     factor: Fraction(2, 1),
