@@ -4,6 +4,7 @@ part proofs/card
 import ./adjustment { Adjustment }
 import ./columns { Budget, Table }
 import ./grid { Grid }
+import ./no_break
 import ./panels { Panel, Span, Subject, cells_due, cells_for, gone_in }
 import ./passage { Passage, Word }
 import ./recipe { Heading, Input, Recipe, Step }
@@ -166,9 +167,12 @@ pub fn lay_out(
   card
 }
 
+// Extra room between the title and "makes". A passage would collapse plain spaces into one.
+const title_gap = no_break.space.repeat(2)
+
 fn title_of(heading: Heading) -> Passage {
   var title = Passage.of(:title, heading.title)
-  if heading.makes is some(makes) { title.add(:plain, "\u{a0}\u{a0}makes {makes}") }
+  if heading.makes is some(makes) { title.add(:plain, "{title_gap}makes {makes}") }
   title
 }
 

@@ -1,7 +1,7 @@
 // Styled text that can be wrapped to any width.
 import unicode
-import ./amount { is_numeral }
 import ./font { Style }
+import ./no_break
 
 pub type Joint = space | touching | new_line
 
@@ -22,7 +22,7 @@ pub fn Passage.of(style: Style, text: Str) -> Passage {
 
 pub fn Passage.add(edit self, style: Style, text: Str, first_joint: Joint = :space) {
   var joint = first_joint
-  joined = with_mixed_numbers_joined(text)
+  joined = no_break.join_mixed_numbers(text)
   for word in joined.words() {
     for piece in pieces(word) {
       gap = if joint is :space { style.width(" ") } else { 0 }
@@ -33,40 +33,6 @@ pub fn Passage.add(edit self, style: Style, text: Str, first_joint: Joint = :spa
     joint = :space
   }
 }
-
-// Gives "1 1/2" a no-break space, which makes it one word.
-fn with_mixed_numbers_joined(text: Str) -> Text {
-  var joined = "", follows_whole = false
-  for word in text.words() {
-    joined.add(if follows_whole and begins_with_fraction(word) { "\u{a0}" } else { " " })
-    joined.add(word)
-    follows_whole = ends_in_whole_number(word)
-  }
-
-  joined
-}
-
-// True of "(2" and "9x1", but not of "1.5" or "1/2".
-fn ends_in_whole_number(word: Str) -> Bool {
-  (before, digits) = unicode.split_suffix_where(word, unicode.is_digit)
-  not digits.is_empty() and match before.char_list() {
-    ['.'] => false
-    [.., last, sign] if sign == '.' or is_slash(sign) => not unicode.is_digit(last)
-    else => true
-  }
-}
-
-fn begins_with_fraction(word: Str) -> Bool {
-  if word.chars.first() is some('¼'..='¾' | '⅐'..='⅟') { return true }
-  (top, rest) = unicode.split_prefix_where(word, is_numeral)
-  not top.is_empty()
-    and rest.char_list() is [sign, next, ..]
-    and is_slash(sign)
-    and is_numeral(next)
-}
-
-// The others are the fraction slash, the division slash and the full-width one.
-fn is_slash(c: Char) -> Bool { c is '/' | '\u{2044}' | '\u{2215}' | '\u{ff0f}' }
 
 // Chinese and Japanese have no spaces, so a line may also end between two wide letters.
 fn pieces(word: Str) -> List<Str> {

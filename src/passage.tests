@@ -1,6 +1,3 @@
-import server/scenarios { run_command }
-import ./command { with_tool }
-
 table Sample | text: Str {
   short      | "a"
   medium     | "whisk"
@@ -42,26 +39,6 @@ test "a line may still end between other numbers" {
     "a ½",
   )
   expect wrapped(Passage.of(:plain, pair), 1).join(" ") == pair
-}
-
-const rice = """
-  recipe: Rice
-  note: Use the small pot (2 ½ quarts).
-  ingredients:
-  rice: 2 cups
-  steps:
-  rinsed = rice: rinse until the water runs clear
-  covered = rinsed: add 1 1/2 cups water, and cover
-  cooked = covered: simmer for 1 1/2 h
-  """
-
-test "a line doesn't end inside the chef's 1 1/2" with scenarios {
-  with_tool(() => {
-    image = run_command("--width 400", input: rice).stdout
-    expect image.contains(">1\u{a0}1/2 cups<")
-    expect image.contains(">for 1\u{a0}1/2\u{a0}h<")
-    expect image.contains(">Use the small pot (2\u{a0}½ quarts).<")
-  })
 }
 
 test "wraps Japanese between letters, but not before a comma" {

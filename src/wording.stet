@@ -2,6 +2,7 @@
 import ./adjustment { Adjustment, RowAmounts }
 import ./amount { Amount }
 import ./fraction { Fraction }
+import ./no_break
 import ./panels { Panel, Subject }
 import ./passage { Passage }
 import ./recipe { Draw, Heading, Ingredient, Portion, Recipe }
@@ -94,7 +95,7 @@ fn describe_uses(recipe: Recipe) -> List<List<Text>> {
   for at, step in recipe.steps {
     for input in step.inputs {
       :draw(draw) = input else continue
-      uses[draw.step].push("{draw.share.mixed_text()} for step\u{a0}{at + 1}")
+      uses[draw.step].push("{draw.share.mixed_text()} for step{no_break.space}{at + 1}")
     }
   }
 
@@ -133,19 +134,19 @@ fn name_part(name: Str, total: Amount, note: Str) -> Passage {
   var words = Passage.of(:plain, name)
   ending = if note.is_empty() { "" } else { ", {note}" }
   whole = match total {
-    :measured(measure) => measure.text().replace(" ", "\u{a0}")
+    :measured(measure) => no_break.phrase(measure.text())
     _ if note.is_empty() => return words  // A part of a worded amount already names the whole.
     else => total.text()
   }
 
-  words.add(:aside, "(of\u{a0}{whole}{ending})")
+  words.add(:aside, "(of{no_break.space}{whole}{ending})")
   words
 }
 
 fn describe_draw(recipe: Recipe, draw: Draw, panel: Int) -> Content {
   var words = Passage.of(:marker, label(panel))
   words.add(:plain, recipe.steps[draw.step].name)
-  if draw.is_held { words.add(:alert, "held\u{a0}back") }
+  if draw.is_held { words.add(:alert, no_break.phrase("held back")) }
   amount = Passage.of(:strong, "{draw.share.mixed_text()} batch")
   Content { subject: proof_only(:row(:draw(draw))), role: :drawn_from(panel), amount, words }
 }
@@ -153,25 +154,14 @@ fn describe_draw(recipe: Recipe, draw: Draw, panel: Int) -> Content {
 fn describe_step(recipe: Recipe, at: Size) -> Content {
   step = recipe.steps[at]
   var words = Passage.of(:marker, "{at + 1}.")
-  words.add(:plain, with_units_attached(step.action))
+  words.add(:plain, no_break.join_units(step.action))
   if step.hold_back is some(held) {
-    words.add(:alert, "hold back\u{a0}{held.share.mixed_text()} {held.purpose}", :new_line)
+    words.add(
+      :alert,
+      "hold back{no_break.space}{held.share.mixed_text()} {held.purpose}",
+      :new_line,
+    )
   }
 
   Content { subject: proof_only(:step(at)), role: :step, words }
-}
-
-const short_units: List<Text> = ["s", "sec", "min", "h", "hr", "°c", "°f", "mm", "cm", "g", "ml"]
-
-// Keeps a line from ending between a number and its unit, as in "2 h".
-fn with_units_attached(action: Str) -> Text {
-  var text = ""
-  for word in action.words() {
-    follows_number = text.bytes.last() is some(last) and last.is_digit()
-    is_unit = short_units.has(word.trim_chars(ascii_set(",.;)")).lower_ascii())
-    text.add(if follows_number and is_unit { "\u{a0}" } else { " " })
-    text.add(word)
-  }
-
-  text
 }

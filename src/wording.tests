@@ -278,11 +278,6 @@ test "the letters don't run out" {
   expect [0, 25, 26, 27, 701, 702].map(at => letter(at)) == ["A", "Z", "AA", "AB", "ZZ", "AAA"]
 }
 
-test "a time or a temperature stays on one line" {
-  expect with_units_attached("bake 40 min, at 190 °C in 2 tins").trim()
-    == "bake 40\u{a0}min, at 190\u{a0}°C in 2 tins"
-}
-
 fn making(makes: Text?) -> Heading { Heading { title: "Test", makes, notes: ["Heat to 190 °C."] } }
 
 test "'makes:' is scaled like an ingredient's amount" {
