@@ -58,3 +58,20 @@ for out in '/dev/stdout >>' '/dev/fd/1 >>' 'output >>' 'linked >>' '/dev/stderr 
   eval "\"\$PROGRAM\" tea -o $out page"
   { echo '<html>'; cat card.svg; } | cmp - page
 done
+
+# But the card isn't added to its own recipe that way.
+for command in '"$PROGRAM" tea' '"$PROGRAM" < tea' 'cat tea | "$PROGRAM"'; do
+  code=0
+  eval "$command -o /dev/stdout >> tea" 2> err || code=$?
+  cmp original tea
+  [ "$code" = 2 ]
+  grep -q 'the card would overwrite the recipe' err
+done
+
+# Nor is it written to the pipe that the recipe came from.
+timeout 20 sh -c 'cat tea > pipe' &
+code=0
+timeout 20 "$PROGRAM" pipe -o pipe 2> err || code=$?
+wait
+[ "$code" = 2 ]
+grep -q 'the card would overwrite the recipe' err
