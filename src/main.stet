@@ -1,6 +1,5 @@
 // prepcard [RECIPE] [-o CARD.svg] [--width PIXELS] [--times N | --makes N] [--round]
 import cli
-import file_details
 import io
 import system
 import unicode
@@ -8,6 +7,7 @@ import ./adjustment { Adjustment }
 import ./card { Card }
 import ./draft { Mistake }
 import ./fraction { Fraction }
+import ./overwrite
 import ./request { Request }
 import ./resolve
 import ./svg
@@ -57,37 +57,10 @@ fn read_input(options: Options) -> Text {
     else fail Failure { exit_code: 1, message: "the recipe isn't UTF-8 text" }
 }
 
-// A pipe doesn't say which file it was filled from, so what `out` holds counts too.
-fn is_recipe(out: Path, source: Path?, text: Str) -> Bool {
-  if source is some(from) and io.is_same_file(from, out) { return true }
-  stat = io.stat(out) else return false
-  stat.kind is :file and stat.size == text.size and io.read(out) == text.bytes
-}
-
-// Says whether saving to `out` would lose something other than an old card.
-fn holds_other_data(out: Path) -> Bool {
-  stat = io.stat(out) else return false
-  if stat.kind is not :file or stat.size == 0 or is_stream_link(out) { return false }
-  start = io.open(out).read_exact(0, card_start.size) else return true
-  start != card_start.bytes
-}
-
-const card_start = "<svg"
-
-// A name such as /dev/stdout may lead to a regular file, but a save never replaces that file.
-fn is_stream_link(out: Path) -> Bool {
-  file_details.metadata(out, follow: false)?.kind == :link and Disk.save_target(out) is :same
-}
-
 fn write_card(options: Options, text: Str, image: Str) {
-  if options.out?.path() is some(out) {
-    if is_recipe(out, options.recipe?.path(), text) {
-      fail Failure { exit_code: 2, message: "the card would overwrite the recipe" }
-    }
-
-    if holds_other_data(out) {
-      fail Failure { exit_code: 2, message: "the card would overwrite a file that isn't a card" }
-    }
+  if options.out?.path() is some(out)
+      and overwrite.obstacle_at(out, options.recipe?.path(), text) is some(obstacle) {
+    fail Failure { exit_code: 2, message: "the card would overwrite {obstacle.description}" }
   }
 
   io.save_or_print(options.out?.path(), add => add(image))

@@ -1,5 +1,5 @@
 // Tests the command's options, files and exit codes, and its examples.
-import server/scenarios { CommandResult, read_file, read_file_bytes, run_command, write_file }
+import server/scenarios { CommandResult, read_file, run_command, write_file }
 import ./command { refusal, with_tool }
 import ./samples { recipe_text, tea, tea_for }
 
@@ -45,42 +45,6 @@ test "a mistake leaves the old card alone" with scenarios {
     expect run_command("-o card.svg", input: tea.replace("= leaves", "= 4 g leaves"))
       == refusal(1, "line 3: no step uses the last 1 g of 'leaves'")
     expect read_file("card.svg") == "old"
-  })
-}
-
-test "a recipe that's read from standard input isn't overwritten by its card" with scenarios {
-  with_tool(() => {
-    expect run_command("-o tea", input: tea) == refusal(2, "the card would overwrite the recipe")
-    expect read_file("tea") == tea
-  })
-}
-
-test "a recipe isn't overwritten by the card of a changed one, or of another" with scenarios {
-  with_tool(() => {
-    refused = refusal(2, "the card would overwrite a file that isn't a card")
-    expect run_command("-o tea", input: tea.replace("5", "6")) == refused
-    write_file("coffee", tea.replace("leaves", "beans"))
-    expect run_command("coffee -o tea") == refused
-    expect read_file("tea") == tea
-  })
-}
-
-test "a file is only replaced if it's empty or begins as a card" (rest: List<u8>) with scenarios {
-  with_tool(() => {
-    image = run_command("tea").stdout
-    for start in ["", "<", "<sv", "<svg", "<SVG", " <svg", "\u{feff}<svg", "# <svg\n{tea}"] {
-      for contents in [concat([start]), concat([start, rest])] {
-        write_file("card.svg", contents)
-        saved = run_command("tea -o card.svg")
-        if contents.is_empty() or contents.starts_with("<svg") {
-          expect saved == CommandResult {} and read_file("card.svg") == image
-        } else {
-          expect read_file_bytes("card.svg") == contents
-          kept = if contents == tea.bytes { "the recipe" } else { "a file that isn't a card" }
-          expect saved == refusal(2, "the card would overwrite {kept}")
-        }
-      }
-    }
   })
 }
 

@@ -24,6 +24,9 @@ fn theme_of(panel: Int?) -> Theme {
   if panel is some(at) { shared_themes[at % shared_themes.size] } else { dish_theme }
 }
 
+// All that `draw` returns begins with this, which is how a save recognizes an old card.
+pub const card_start = "<svg"
+
 pub fn draw(page: Card) -> Text {
   blocks = page.blocks.map(block => draw_block(block))
   image: Html = """
