@@ -106,21 +106,23 @@ fn allows_sums(unit: Str) -> Bool {
 
 // Reads one number and its unit, if it has one.
 pub fn parse_measure(text: Str) -> Measure? {
-  (number, unit) = number_and_unit(without_metric_dot(text))
+  (number, unit) = number_and_unit(text)
   if not could_be_unit(unit) { return none }
-  Measure { number: try fraction.parse(number), unit, is_decimal: number.has('.') }
+  Measure { number: try fraction.parse(number.trim()), unit, is_decimal: number.has('.') }
 }
 
-// Drops the dot after one number and a metric unit, as in "750 ml.". Any other text keeps its dot.
-pub fn without_metric_dot(text: Str) -> Str {
-  bare = text.strip_suffix(".") else return text
-  (number, unit) = number_and_unit(bare)
-  if metric.is_metric(unit) and fraction.parse(number) is not none { bare } else { text }
+// Gives "750 ml" for "750 ml.", and changes nothing else. An amount in words keeps its dot.
+pub fn without_metric_dot(text: Str) -> Text {
+  if parse_measure(text) is none { return text }
+  (number, unit) = number_and_unit(text)
+  number + unit
 }
 
+// Splits at the first letter, and drops one dot after a metric unit.
 fn number_and_unit(text: Str) -> (Str, Str) {
   (number, unit) = unicode.split_prefix_where(text, c => not unicode.is_letter(c))
-  (number.trim(), unit)
+  if unit.strip_suffix(".") is some(bare) and metric.is_metric(bare) { return (number, bare) }
+  (number, unit)
 }
 
 const joining_words: List<Text> = ["and", "or", "to", "plus"]
