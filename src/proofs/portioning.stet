@@ -15,7 +15,6 @@ proof fn a_share_gives_the_amount(
   claim number.times(metric.size_of(all.unit)).equals(metric.quantity(wanted))
 
   size = metric.size_of(all.unit)
-  ratio.in_any_unit(all.number.value(), granted, number, size)
   ratio.same_share_of(
     metric.quantity(all),
     asked,
